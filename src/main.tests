@@ -1,0 +1,66 @@
+// These tests run the real server on a simulated network, disk and clock.
+import json
+import server/scenarios { Reply, TestClient, anonymous, power_loss, start, stored_rows }
+
+with scenarios
+
+fn with_board(scene: fn()) { scenarios.run(main, scene) }
+
+fn at_hour(hour: Int) -> Text { "2027-03-02T{hour.zero_pad(2)}:00:00.000Z" }
+
+// The JSON of a notice or a piece, between two hours of one day.
+fn window(from: Int, to: Int, impact: Str) -> Text {
+  json.object().put("start", at_hour(from)).put("end", at_hour(to)).put("impact", impact).finish()
+}
+
+fn post(script: TestClient, component: Str, body: Str) -> Reply {
+  script.post("/components/{component}/notices", body)
+}
+
+test "a notice is saved, and outlasts a power failure" {
+  with_board(() => {
+    posted = post(anonymous(), "db-1", window(2, 4, "none"))
+    expect posted.status() == 201
+    expect posted.text_at("start") == at_hour(2) and posted.text_at("end") == at_hour(4)
+    expect posted.text_at("impact") == "none"
+
+    power_loss()
+    start([])
+    expect stored_rows("notices").size == 1
+  })
+}
+
+test "a notice that makes no sense is refused" {
+  with_board(() => {
+    script = anonymous()
+    bodies: List<Text> = [
+      window(4, 2, "outage"),
+      window(2, 2, "outage"),
+      window(2, 4, "catastrophe"),
+      window(2, 4, "no_impact"),
+      `{"start":"2027-03-02T02:00:00Z","end":"2027-03-02T04:00:00Z"}`,
+      `{"start":"2027-03-02T02:00:00","end":"2027-03-02T04:00:00","impact":"outage"}`,
+      `{"start":"2027-03-02T02:00:00Z","end":"2027-03-02T02:00:00.0000001Z","impact":"outage"}`,
+      `{"start":"0000-01-01T00:00:00+01:00","end":"2027-03-02T04:00:00Z","impact":"outage"}`,
+      `{"start":"2027-02-30T02:00:00Z","end":"2027-03-02T04:00:00Z","impact":"outage"}`,
+      `{"start":"2027-03-02T02:00:00Z","end":"9999-12-31T23:59:59-01:00","impact":"outage"}`,
+    ]
+
+    for body in bodies { expect post(script, "db-1", body).status() == 400 }
+    for name in ["DB-1", "-db", "db%201", "a".repeat(101)] {
+      expect post(script, name, window(2, 4, "outage")).text_at("field") == "component"
+    }
+
+    expect stored_rows("notices").is_empty()
+  })
+}
+
+test "a time is kept in UTC, to the microsecond" {
+  with_board(() => {
+    body =
+      `{"start":"2027-03-02T03:00:00+01:00","end":"2027-03-02T02:00:00.000001Z","impact":"none"}`
+    posted = post(anonymous(), "db-1", body)
+    expect posted.text_at("start") == at_hour(2)
+    expect posted.text_at("end") == "2027-03-02T02:00:00.000001Z"
+  })
+}

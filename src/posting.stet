@@ -1,0 +1,47 @@
+// The routes that engineers' scripts call.
+import error
+import json { Json }
+import time { Timestamp }
+import server/http { Anyone, Created, NoLimit, Reply, Request, Response }
+import server/rules
+import server/verbs { Verbs }
+import ./notice { ComponentName, Impact, Notice }
+import ./state { database }
+
+pub fn add_routes(edit router: http.Router<()>) {
+  router.write("POST /components/:component/notices", post)
+}
+
+// Unlike a Moment, a Timestamp is always in the years 0 to 9999, so it can be sent back as RFC
+// 3339.
+data NewNotice is Json { start: Timestamp, end: Timestamp, impact: Impact }
+
+fn NewNotice.checked(self) -> Notice {
+  (start, end) = (@start.moment(), @end.moment())
+  if end <= start {
+    fail error.with_field(error.bad_request("must be after the start"), "end")
+  }
+
+  Notice { start, end, impact: @impact }
+}
+
+data PostedNotice is Json { id: Text, start: Moment, end: Moment, impact: Impact }
+
+fn PostedNotice.new(id: Str, notice: Notice) -> PostedNotice {
+  PostedNotice { id, start: notice.start, end: notice.end, impact: notice.impact }
+}
+
+// The first notice for a component creates it, so a bad name gets a 400 that says why, not a 404.
+fn post(_: Anyone<NoLimit>, request: Request, component: Str, new: NewNotice) -> Response {
+  name = error.check_field(
+    "component",
+    ComponentName.of(component),
+    "must be 1 to 100 of a-z, 0-9, '-', '_' and '.', starting with a letter or a digit",
+  )
+
+  notice = new.checked()
+  database.write(request, rules.no_caller(), (state, tx) => {
+    id = state.post(edit tx, name, notice)
+    Created(PostedNotice(id, notice)).respond()
+  })
+}

@@ -1,0 +1,40 @@
+// The stored data, and the rules that it follows. Rows are kept in memory, and each change is
+// synced to a log on disk before its response is sent.
+import server/saved_state { Tx }
+import server/store
+import ./notice { ComponentName, Notice }
+
+// For each component. This limits the work that one request for a timeline can cause.
+const max_notices = 10_000
+
+pub type State {
+  pub readonly notices: store.Table<(Text, Text), Notice> = store.Table(),  // by component and id
+}
+
+pub State is store.Tables
+
+pub const database = saved_state.Database<State>.new()
+
+// Saves a notice, and returns its id.
+pub fn State.post(edit self, edit tx: Tx, component: ComponentName, notice: Notice) -> Text {
+  id = tx.new_id()
+  @notices.insert((component, id), notice)
+  id
+}
+
+pub State is saved_state.Stored {
+  // This runs after every change, whichever route made it. If a rule is broken, nothing is saved.
+  fn rules(before: State, after: State, edit tx: Tx) {
+    State { notices } = after  // A new table won't compile until it's listed here.
+
+    within_limit = notices.all_changes(before.notices, ((component, _), _, saved) => {
+      saved is none or notices.count_under(component) <= max_notices
+    })
+
+    tx.guard_rule(
+      "a component's notices are limited",
+      within_limit,
+      message: "This component has too many notices. Withdraw some old ones.",
+    )
+  }
+}

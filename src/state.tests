@@ -1,0 +1,21 @@
+// These tests break each rule in `State.rules` on purpose, so that it's noticed if one is weakened.
+
+const outage = Notice { start: Moment.epoch(), end: Moment.epoch() + 1h, impact: :outage }
+
+// Returns whether the rules allow this edit of an empty board.
+fn is_allowed(make_edit: fn(edit State, edit Tx)) -> Bool {
+  before = State {}
+  var after = copy before, tx = saved_state.fake_tx("key:1", Moment.epoch())
+  make_edit(edit after, edit tx)
+  saved_state.run_rules(before, after, edit tx)
+  tx.broken_rule is none
+}
+
+test "each component has at most 10,000 notices" {
+  expect is_allowed((state, tx) => {
+    for _ in 0..10_000 { _ = state.post(edit tx, "db", outage) }
+    _ = state.post(edit tx, "db-2", outage)
+  })
+
+  expect not is_allowed((state, tx) => for _ in 0..10_001 { _ = state.post(edit tx, "db", outage) })
+}
