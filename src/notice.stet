@@ -19,7 +19,14 @@ pub table Impact | severity: Int {
   outage         | 3
 }
 
+claim Impact.no_impact.severity
+  < Impact.degraded.severity
+  < Impact.partial_outage.severity
+  < Impact.outage.severity
+
 pub Impact is Json { no_impact as "none" }
 
 // A maintenance window. It includes its start, and not its end.
 pub data Notice { start: Moment, end: Moment, impact: Impact } where start < end
+
+pub spec fn Notice.covers(self, time: Moment) -> Bool { @start <= time < @end }
