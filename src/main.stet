@@ -8,8 +8,12 @@ import server/http
 import server/saved_state
 import ./posting
 import ./state { database }
+import ./status
 
-fn add_routes(edit router: http.Router<()>) { posting.add_routes(edit router) }
+fn add_routes(edit router: http.Router<()>) {
+  posting.add_routes(edit router)
+  status.add_routes(edit router)
+}
 
 fn main() {
   system.private_file_modes()  // so that this machine's other users can't read what it saves

@@ -17,6 +17,12 @@ fn post(script: TestClient, component: Str, body: Str) -> Reply {
   script.post("/components/{component}/notices", body)
 }
 
+fn pieces_of(component: Str) -> Text {
+  anonymous().get("/components/{component}/timeline").json_at("pieces")
+}
+
+fn list_of(windows: [Text]) -> Text { "[{windows.join(",")}]" }
+
 test "a notice is saved, and outlasts a power failure" {
   with_board(() => {
     posted = post(anonymous(), "db-1", window(2, 4, "none"))
@@ -62,5 +68,21 @@ test "a time is kept in UTC, to the microsecond" {
     posted = post(anonymous(), "db-1", body)
     expect posted.text_at("start") == at_hour(2)
     expect posted.text_at("end") == "2027-03-02T02:00:00.000001Z"
+  })
+}
+
+test "a timeline merges its own component's notices, and no others" {
+  with_board(() => {
+    script = anonymous()
+    _ = post(script, "db", window(3, 5, "outage"))
+    _ = post(script, "db", window(1, 6, "degraded"))
+    _ = post(script, "db", window(6, 8, "degraded"))
+    _ = post(script, "db-1", window(0, 9, "partial_outage"))
+
+    expect pieces_of("db")
+      == list_of([window(1, 3, "degraded"), window(3, 5, "outage"), window(5, 8, "degraded")])
+    expect pieces_of("db-1") == list_of([window(0, 9, "partial_outage")])
+    expect pieces_of("gateway") == "[]"
+    expect anonymous().get("/components/DB/timeline").status() == 404
   })
 }

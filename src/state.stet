@@ -15,6 +15,19 @@ pub State is store.Tables
 
 pub const database = saved_state.Database<State>.new()
 
+pub fn State.notices_of(self, component: Str) -> List<Notice> {
+  // None of the component's notices is left out, and nothing else is let in.
+  claim every id: Text {
+    if @notices.row((component, id)) is some(notice) { result.has(notice) }
+  }
+
+  claim every notice in result {
+    any key: (Text, Text) { key.0 == component and @notices.row(key) == some(notice) }
+  }
+
+  @notices.all().under(component).values()
+}
+
 // Saves a notice, and returns its id.
 pub fn State.post(edit self, edit tx: Tx, component: ComponentName, notice: Notice) -> Text {
   id = tx.new_id()
