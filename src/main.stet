@@ -5,31 +5,39 @@ import system
 import server/auth
 import server/config
 import server/http
+import server/members
 import server/saved_state
+import ./admin
 import ./posting
 import ./state { database }
 import ./status
 
-fn add_routes(edit router: http.Router<()>) {
+fn add_routes(edit router: http.Router<Text>) {
+  admin.add_routes(edit router)
   posting.add_routes(edit router)
   status.add_routes(edit router)
 }
 
-fn main() {
+fn sign_in(request: http.SignInRequest) -> auth.SignIn<Text> {
+  members.identify_caller(request, database.members())
+}
+
+pub fn main() {
   system.private_file_modes()  // so that this machine's other users can't read what it saves
   host = settings.host("HOST") else "127.0.0.1"
   port = settings.port("PORT") else 8080
-  http_config = http.Config { max_body: 65_536 }
+  http_config = http.Config { max_body: 65_536, logged_params: ["component", "id"] }
 
   // Check the settings first, since opening the data may upgrade it, and that can't be undone.
   http_config.validate(host)
   with saved_state.Store = database.open() {
+    admin.appoint()
     cores.each(config.core_count(port), _ => {
       http.serve(
         host,
         port,
         http_config,
-        auth.no_sign_in,
+        sign_in,
         http.coded_errors,
         add_routes,
         store: database.upkeep(),

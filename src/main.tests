@@ -1,31 +1,12 @@
-// These tests run the real server on a simulated network, disk and clock.
-import json
-import server/scenarios { Reply, TestClient, anonymous, power_loss, start, stored_rows }
+// Scenes of posting notices and reading timelines.
+import server/scenarios { anonymous, power_loss, start, stored_rows }
+import ./scenes { at_hour, list_of, new_script, pieces_of, post, window, with_board }
 
 with scenarios
 
-fn with_board(scene: fn()) { scenarios.run(main, scene) }
-
-fn at_hour(hour: Int) -> Text { "2027-03-02T{hour.zero_pad(2)}:00:00.000Z" }
-
-// The JSON of a notice or a piece, between two hours of one day.
-fn window(from: Int, to: Int, impact: Str) -> Text {
-  json.object().put("start", at_hour(from)).put("end", at_hour(to)).put("impact", impact).finish()
-}
-
-fn post(script: TestClient, component: Str, body: Str) -> Reply {
-  script.post("/components/{component}/notices", body)
-}
-
-fn pieces_of(component: Str) -> Text {
-  anonymous().get("/components/{component}/timeline").json_at("pieces")
-}
-
-fn list_of(windows: [Text]) -> Text { "[{windows.join(",")}]" }
-
 test "a notice is saved, and outlasts a power failure" {
   with_board(() => {
-    posted = post(anonymous(), "db-1", window(2, 4, "none"))
+    posted = post(new_script(), "db-1", window(2, 4, "none"))
     expect posted.status() == 201
     expect posted.text_at("start") == at_hour(2) and posted.text_at("end") == at_hour(4)
     expect posted.text_at("impact") == "none"
@@ -38,7 +19,7 @@ test "a notice is saved, and outlasts a power failure" {
 
 test "a notice that makes no sense is refused" {
   with_board(() => {
-    script = anonymous()
+    script = new_script()
     bodies: List<Text> = [
       window(4, 2, "outage"),
       window(2, 2, "outage"),
@@ -65,7 +46,7 @@ test "a time is kept in UTC, to the microsecond" {
   with_board(() => {
     body =
       `{"start":"2027-03-02T03:00:00+01:00","end":"2027-03-02T02:00:00.000001Z","impact":"none"}`
-    posted = post(anonymous(), "db-1", body)
+    posted = post(new_script(), "db-1", body)
     expect posted.text_at("start") == at_hour(2)
     expect posted.text_at("end") == "2027-03-02T02:00:00.000001Z"
   })
@@ -73,7 +54,7 @@ test "a time is kept in UTC, to the microsecond" {
 
 test "a timeline merges its own component's notices, and no others" {
   with_board(() => {
-    script = anonymous()
+    script = new_script()
     _ = post(script, "db", window(3, 5, "outage"))
     _ = post(script, "db", window(1, 6, "degraded"))
     _ = post(script, "db", window(6, 8, "degraded"))

@@ -1,15 +1,16 @@
-// The routes that engineers' scripts call.
+// The routes that engineers' scripts call, each with a key from the admin.
 import error
 import json { Json }
 import time { Timestamp }
-import server/http { Anyone, Created, NoLimit, Reply, Request, Response }
-import server/rules
+import server/http { Created, Reply, Request, Response, SignedIn }
 import server/verbs { Verbs }
 import ./notice { ComponentName, Impact, Notice }
 import ./state { database }
 
-pub fn add_routes(edit router: http.Router<()>) {
-  router.write("POST /components/:component/notices", post)
+pub fn add_routes(edit router: http.Router<Text>) {
+  router.with(http.Options { caller_kinds: ["team_key"] }, group => {
+    group.write("POST /components/:component/notices", post)
+  })
 }
 
 // Unlike a Moment, a Timestamp is always in the years 0 to 9999, so it can be sent back as RFC
@@ -32,7 +33,7 @@ fn PostedNotice.new(id: Str, notice: Notice) -> PostedNotice {
 }
 
 // The first notice for a component creates it, so a bad name gets a 400 that says why, not a 404.
-fn post(_: Anyone<NoLimit>, request: Request, component: Str, new: NewNotice) -> Response {
+fn post(script: SignedIn<Text>, request: Request, component: Str, new: NewNotice) -> Response {
   name = error.check_field(
     "component",
     ComponentName.of(component),
@@ -40,7 +41,7 @@ fn post(_: Anyone<NoLimit>, request: Request, component: Str, new: NewNotice) ->
   )
 
   notice = new.checked()
-  database.write(request, rules.no_caller(), (state, tx) => {
+  database.write(request, script, (state, tx) => {
     id = state.post(edit tx, name, notice)
     Created(PostedNotice(id, notice)).respond()
   })

@@ -36,9 +36,15 @@ pub fn State.post(edit self, edit tx: Tx, component: ComponentName, notice: Noti
 }
 
 pub State is saved_state.Stored {
+  keeps_members = true
+
   // This runs after every change, whichever route made it. If a rule is broken, nothing is saved.
   fn rules(before: State, after: State, edit tx: Tx) {
     State { notices } = after  // A new table won't compile until it's listed here.
+
+    by_a_key =
+      tx.user_id.starts_with("key:") or notices.all_changes(before.notices, (_, _, _) => false)
+    tx.guard_rule("only a key changes notices", by_a_key)
 
     within_limit = notices.all_changes(before.notices, ((component, _), _, saved) => {
       saved is none or notices.count_under(component) <= max_notices

@@ -6,7 +6,7 @@ import ./notice { ComponentName }
 import ./state { database, State }
 import ./timeline { Piece }
 
-pub fn add_routes(edit router: http.Router<()>) {
+pub fn add_routes(edit router: http.Router<Text>) {
   router.read("GET /components/:component/timeline", show_timeline)
 }
 

@@ -1,0 +1,40 @@
+// Helpers for the tests that run the real server on a simulated network, disk and clock.
+import json
+import server/scenarios { Reply, TestClient, anonymous, as_user }
+import ./main
+
+pub fn with_board(scene: fn()) {
+  scenarios.run(main.main, settings: ["ADMIN_NAME=ann", "ADMIN_PASSWORD=ann's password"], scene)
+}
+
+pub fn try_login(name: Str) -> Reply {
+  login = json.object().put("name", name).put("password", "{name}'s password").finish()
+  anonymous().post("/login", login)
+}
+
+pub fn as_admin() -> TestClient { as_user("ann").with_login(try_login("ann")) }
+
+pub fn ask_for_key(admin: TestClient) -> Reply { admin.post("/keys", `{"label":"deploys"}`) }
+
+pub fn holder_of(key: Reply) -> TestClient {
+  as_user("script").with_header("authorization", "Bearer {key.text_at("key")}")
+}
+
+pub fn new_script() -> TestClient { holder_of(ask_for_key(as_admin())) }
+
+pub fn at_hour(hour: Int) -> Text { "2027-03-02T{hour.zero_pad(2)}:00:00.000Z" }
+
+// The JSON of a notice or a piece, between two hours of one day.
+pub fn window(from: Int, to: Int, impact: Str) -> Text {
+  json.object().put("start", at_hour(from)).put("end", at_hour(to)).put("impact", impact).finish()
+}
+
+pub fn post(script: TestClient, component: Str, body: Str) -> Reply {
+  script.post("/components/{component}/notices", body)
+}
+
+pub fn pieces_of(component: Str) -> Text {
+  anonymous().get("/components/{component}/timeline").json_at("pieces")
+}
+
+pub fn list_of(windows: [Text]) -> Text { "[{windows.join(",")}]" }
