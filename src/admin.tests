@@ -5,15 +5,16 @@ import server/scenarios {
 import ./main
 import ./scenes {
   as_admin, ask_for_key, holder_of, try_login, new_script, pieces_of, post, window, with_board,
+  withdraw,
 }
 
 with scenarios
 
-test "posting takes a key that hasn't been revoked" {
+test "posting, listing and withdrawing take a key that hasn't been revoked" {
   with_board(() => {
     admin = as_admin()
     (revoked, kept) = (ask_for_key(admin), ask_for_key(admin))
-    expect post(holder_of(revoked), "gateway", window(1, 2, "outage")).status() == 201
+    posted = post(holder_of(revoked), "db", window(3, 4, "degraded"))
     expect admin.delete("/keys/{revoked.text_at("id")}").status() == 204
     kill()
     start([])
@@ -21,9 +22,12 @@ test "posting takes a key that hasn't been revoked" {
     forger = as_user("forger").with_header("authorization", "Bearer key_{"0".repeat(64)}")
     for caller in [anonymous(), forger, admin, holder_of(revoked)] {
       expect post(caller, "db", window(1, 2, "outage")).status() == 401
+      expect caller.get("/components/db/notices").status() == 401
+      expect withdraw(caller, "db", posted).status() == 401
     }
 
-    expect pieces_of("db") == "[]"
+    expect pieces_of("db") == "[{window(3, 4, "degraded")}]"
+    expect withdraw(holder_of(kept), "db", posted).status() == 204
     expect post(holder_of(kept), "db", window(1, 2, "outage")).status() == 201
   })
 }

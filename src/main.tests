@@ -1,6 +1,7 @@
 // Scenes of posting notices and reading timelines.
-import server/scenarios { anonymous, power_loss, start, stored_rows }
-import ./scenes { at_hour, list_of, new_script, pieces_of, post, window, with_board }
+import tasks
+import server/scenarios { Reply, TestClient, anonymous, power_loss, start, stored_rows }
+import ./scenes { at_hour, list_of, new_script, pieces_of, post, window, with_board, withdraw }
 
 with scenarios
 
@@ -65,5 +66,55 @@ test "a timeline merges its own component's notices, and no others" {
     expect pieces_of("db-1") == list_of([window(0, 9, "partial_outage")])
     expect pieces_of("gateway") == "[]"
     expect anonymous().get("/components/DB/timeline").status() == 404
+  })
+}
+
+test "withdrawing a notice uncovers what it hid" {
+  with_board(() => {
+    script = new_script()
+    mild = post(script, "db", window(1, 6, "degraded"))
+    severe = post(script, "db", window(0, 4, "outage"))
+    expect script.get("/components/db/notices").json_at("notices")
+      == list_of([mild.body, severe.body])
+
+    expect withdraw(script, "gateway", severe).status() == 404
+    expect withdraw(script, "db", severe).status() == 204
+    expect pieces_of("db") == list_of([window(1, 6, "degraded")])
+    expect script.get("/components/db/notices").json_at("notices") == list_of([mild.body])
+  })
+}
+
+test "when two scripts withdraw one notice, only one succeeds, and its twin stays" {
+  with_board(() => {
+    scripts = [new_script(), new_script()]
+    posted = post(scripts[0], "db", window(1, 2, "outage"))
+    _ = post(scripts[1], "db", window(1, 2, "outage"))
+    statuses = simulate(only: [], () => {
+      tasks.map_index(2, i => withdraw(scripts[i], "db", posted).status())
+    })
+
+    expect statuses.sorted() == [204, 404]
+    expect pieces_of("db") == list_of([window(1, 2, "outage")])
+  })
+}
+
+fn post_hour(script: TestClient, hour: Int) -> Reply {
+  post(script.with_header("idempotency-key", "hour-{hour}"), "db", window(hour, hour + 1, "outage"))
+}
+
+// This runs many times, with a crash, a power loss or a disk fault at each write and sync in turn.
+test "whatever fails, an accepted notice is kept, and a retry doesn't post it twice" {
+  with_board(() => {
+    script = new_script()
+    replies = simulate(() => tasks.map_index(3, hour => post_hour(script, hour)))
+    saved = script.get("/components/db/notices")
+    for reply in replies {
+      if reply.end is :status(201) { expect saved.contains(reply.text_at("id")) }
+    }
+
+    retries = tasks.map_index(3, hour => post_hour(script, hour))
+    expect retries.all(reply => reply.status() == 201)
+    expect script.get("/components/db/notices").int_at("notices.size") == 3
+    expect pieces_of("db") == list_of([window(0, 3, "outage")])
   })
 }

@@ -10,6 +10,8 @@ import ./state { database }
 pub fn add_routes(edit router: http.Router<Text>) {
   router.with(http.Options { caller_kinds: ["team_key"] }, group => {
     group.write("POST /components/:component/notices", post)
+    group.read("GET /components/:component/notices", list)
+    group.write("DELETE /components/:component/notices/:id", withdraw)
   })
 }
 
@@ -44,5 +46,27 @@ fn post(script: SignedIn<Text>, request: Request, component: Str, new: NewNotice
   database.write(request, script, (state, tx) => {
     id = state.post(edit tx, name, notice)
     Created(PostedNotice(id, notice)).respond()
+  })
+}
+
+data NoticeList is Json { notices: List<PostedNotice> }
+
+// In the order that they were posted. The limit on a component's notices keeps this to one reply.
+fn list(_: SignedIn<Text>, request: Request, component: ComponentName) -> NoticeList {
+  database.read(request, state => {
+    rows = state.notices.all().under(component)
+    NoticeList { notices: rows.map(row => PostedNotice(row.key().1, row.value())) }
+  })
+}
+
+fn withdraw(
+  script: SignedIn<Text>,
+  request: Request,
+  component: ComponentName,
+  id: Str,
+) -> Response {
+  database.write(request, script, (state, _) => {
+    if not state.withdraw(component, id) { fail error.not_found() }
+    http.empty(204)
   })
 }

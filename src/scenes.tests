@@ -33,6 +33,10 @@ pub fn post(script: TestClient, component: Str, body: Str) -> Reply {
   script.post("/components/{component}/notices", body)
 }
 
+pub fn withdraw(script: TestClient, component: Str, posted: Reply) -> Reply {
+  script.delete("/components/{component}/notices/{posted.text_at("id")}")
+}
+
 pub fn pieces_of(component: Str) -> Text {
   anonymous().get("/components/{component}/timeline").json_at("pieces")
 }

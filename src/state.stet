@@ -30,9 +30,23 @@ pub fn State.notices_of(self, component: Str) -> List<Notice> {
 
 // Saves a notice, and returns its id.
 pub fn State.post(edit self, edit tx: Tx, component: ComponentName, notice: Notice) -> Text {
+  claim @notices.row((component, result)) == some(notice)
+  claim (old @notices).row((component, result)) is none
+  claim @notices.differs_only_at(old @notices, (component, result))
+
   id = tx.new_id()
   @notices.insert((component, id), notice)
   id
+}
+
+// Removes a notice. Returns false if the component has none with this id.
+pub fn State.withdraw(edit self, component: ComponentName, id: Str) -> Bool {
+  claim @notices.differs_only_at(old @notices, (component, id))
+    and not @notices.has((component, id))
+
+  if not @notices.has((component, id)) { return false }
+  @notices.remove((component, id))
+  true
 }
 
 pub State is saved_state.Stored {
