@@ -9,9 +9,20 @@ const max_notices = 10_000
 
 pub type State {
   pub readonly notices: store.Table<(Text, Text), Notice> = store.Table(),  // by component and id
+
+  // The revision in which each component last changed. One whose notices have all been withdrawn
+  // keeps its row, so that pages are told that its timeline is empty.
+  pub readonly revisions: store.Table<Text, Int, store.InMemory, RevisionIndexes> = store.Table(),
+  last_revision: Int = 0,
 }
 
 pub State is store.Tables
+
+pub data RevisionIndexes { pub revision: store.Index<Int> }
+
+RevisionIndexes is store.Indexes<Text, Int> {
+  fn add_keys(edit self, _component: Text, revision: Int) { @revision.add_unique(revision) }
+}
 
 pub const database = saved_state.Database<State>.new()
 
@@ -36,6 +47,7 @@ pub fn State.post(edit self, edit tx: Tx, component: ComponentName, notice: Noti
 
   id = tx.new_id()
   @notices.insert((component, id), notice)
+  @mark_changed(component)
   id
 }
 
@@ -46,7 +58,13 @@ pub fn State.withdraw(edit self, component: ComponentName, id: Str) -> Bool {
 
   if not @notices.has((component, id)) { return false }
   @notices.remove((component, id))
+  @mark_changed(component)
   true
+}
+
+fn State.mark_changed(edit self, component: Str) {
+  @last_revision += 1
+  @revisions.put(component, @last_revision)
 }
 
 pub State is saved_state.Stored {
@@ -54,11 +72,22 @@ pub State is saved_state.Stored {
 
   // This runs after every change, whichever route made it. If a rule is broken, nothing is saved.
   fn rules(before: State, after: State, edit tx: Tx) {
-    State { notices } = after  // A new table won't compile until it's listed here.
+    // A new table won't compile until it's listed here.
+    State { notices, revisions, last_revision } = after
 
     by_a_key =
       tx.user_id.starts_with("key:") or notices.all_changes(before.notices, (_, _, _) => false)
     tx.guard_rule("only a key changes notices", by_a_key)
+
+    // A page is sent each component whose revision is above the last one that it was sent.
+    is_marked = before.last_revision <= last_revision
+      and notices.all_changes(before.notices, ((component, _), _, _) => {
+        revisions.get(component) is some(revision)
+          and before.last_revision < revision <= last_revision
+      })
+
+    kept_marked = tx.keeps_rule("a changed component gets a new revision", is_marked)
+    proved require kept_marked
 
     within_limit = notices.all_changes(before.notices, ((component, _), _, saved) => {
       saved is none or notices.count_under(component) <= max_notices

@@ -18,6 +18,14 @@ test "only a key changes notices" {
   }
 }
 
+test "a changed component gets a new revision" {
+  expect not is_allowed("key:1", (state, _) => state.notices.insert(("db", "1"), outage))
+  expect not is_allowed("key:1", (state, _) => {
+    state.notices.insert(("db", "1"), outage)
+    state.revisions.put("db", 0)
+  })
+}
+
 test "each component has at most 10,000 notices" {
   expect is_allowed("key:1", (state, tx) => {
     for _ in 0..10_000 { _ = state.post(edit tx, "db", outage) }
