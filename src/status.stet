@@ -10,8 +10,26 @@ import ./state { database, State }
 import ./timeline { Piece }
 
 pub fn add_routes(edit router: http.Router<Text>) {
+  router.read("GET /components", list_components)
   router.read("GET /components/:component/timeline", show_timeline)
   router.stream("GET /events", watch)
+}
+
+type PageSize = Int where 1 <= it <= 1_000
+data Wanted is http.Query { from: Text = "", limit: PageSize = 1_000 }
+
+data ComponentList { components: List<Text>, next: Text? }
+ComponentList is Json { writes_null = true }
+
+// The components that have notices, by name.
+fn list_components(_: Anyone, request: Request, wanted: Wanted) -> ComponentList {
+  database.read(request, state => {
+    page = state.revisions.all().page(wanted.from, wanted.limit, (component, _) => {
+      if state.notices.count_under(component) > 0 { some(copy component) } else { none }
+    })
+
+    ComponentList { components: page.items, next: page.next }
+  })
 }
 
 data Timeline is Json { component: Text, pieces: List<Piece> }

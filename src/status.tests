@@ -1,4 +1,4 @@
-// Scenes of status pages that stay open.
+// Scenes of status pages.
 import tasks
 import server/scenarios { OpenStream, anonymous, kill, start, wait }
 import ./scenes { list_of, new_script, pieces_of, post, window, with_board, withdraw }
@@ -68,5 +68,35 @@ test "however posts and connections interleave, each page ends up with the lates
     for page in [early, late] {
       expect Map.of_pairs(news(page)) == Map.of(components, name => (name, pieces_of(name)))
     }
+  })
+}
+
+test "the components that have notices are listed by name, a page at a time" {
+  with_board(() => {
+    script = new_script()
+    for name in ["link.eu", "db", "gateway"] { _ = post(script, name, window(1, 2, "none")) }
+    _ = withdraw(script, "cache", post(script, "cache", window(1, 2, "none")))
+    expect anonymous().get("/components").body
+      == `{"components":["db","gateway","link.eu"],"next":null}`
+
+    first = anonymous().get("/components?limit=2")
+    expect first.json_at("components") == `["db","gateway"]`
+    rest = anonymous().get("/components?limit=2&from={first.text_at("next")}")
+    expect rest.body == `{"components":["link.eu"],"next":null}`
+  })
+}
+
+test "a page on another site can read the board only if its origin is listed" {
+  with_board(() => {
+    origin = "https://status.example.com"
+    page = anonymous().with_header("origin", origin)
+    expect page.get("/components/db/timeline").status() == 403
+
+    kill()
+    start(["PAGE_ORIGINS={origin}"])
+    expect page.get("/components/db/timeline").header("access-control-allow-origin") == origin
+    expect page.stream("/events").response.header("access-control-allow-origin") == origin
+    expect anonymous().with_header("origin", "https://example.org").get("/components").status()
+      == 403
   })
 }
