@@ -2,7 +2,7 @@
 
 ## Open questions
 - **Which impacts lie between none and outage?** The board has `none`, `degraded`, `partial_outage` and `outage`, in that order.
-- **How long does the load balancer need?** The board goes on answering for 15 seconds after the signal.
+- **How long does the load balancer need?** The board goes on answering for 20 seconds after the signal.
 - **Who may read and who may post?** Anyone may read a timeline. Posting takes a key, and any key works for every component.
 
 ## Rules that must always hold

@@ -12,10 +12,17 @@ import ./posting
 import ./state { database }
 import ./status
 
+// How long the board goes on answering after a termination signal, while the load balancer notices
+// that it isn't ready. That's enough for three failed probes 5 s apart, and leaves running requests
+// time to finish within the 30 s that supervisors often allow. STET_LINGER overrides this.
+const drain_time = 20s
+
 fn add_routes(edit router: http.Router<Text>) {
   admin.add_routes(edit router)
   posting.add_routes(edit router)
   status.add_routes(edit router)
+  router.health("/readyz", () => true)  // This answers 503 from the signal on.
+  router.liveness("/livez")
 }
 
 fn sign_in(request: http.SignInRequest) -> auth.SignIn<Text> {
@@ -29,6 +36,7 @@ pub fn main() {
   page_origins = config.allowed_origins("PAGE_ORIGINS")
   http_config = http.Config {
     max_body: 65_536,
+    shutdown_delay: drain_time,
     logged_params: ["component", "id"],
     only_origins: page_origins.allowed(),
   }

@@ -1,6 +1,8 @@
 // Scenes of posting notices and reading timelines.
 import tasks
-import server/scenarios { Reply, TestClient, anonymous, power_loss, start, stored_rows }
+import server/scenarios {
+  Reply, TestClient, anonymous, checkpoint, send_sigterm, wait, power_loss, start, stored_rows,
+}
 import ./scenes { at_hour, list_of, new_script, pieces_of, post, window, with_board, withdraw }
 
 with scenarios
@@ -116,5 +118,38 @@ test "whatever fails, an accepted notice is kept, and a retry doesn't post it tw
     expect retries.all(reply => reply.status() == 201)
     expect script.get("/components/db/notices").int_at("notices.size") == 3
     expect pieces_of("db") == list_of([window(0, 3, "outage")])
+  })
+}
+
+test "a draining board still takes notices and tells pages, and its replacement has them" {
+  with_board(() => {
+    (script, page, since) = (new_script(), anonymous().stream("/events"), checkpoint())
+    expect anonymous().get("/readyz").status() == 200
+
+    _ = tasks.all(
+      () => send_sigterm(),
+      () => {
+        wait(1ms)
+        expect anonymous().get("/readyz").status() == 503
+        expect anonymous().get("/livez").status() == 200
+
+        wait(19s)
+        expect anonymous().get("/readyz").status() == 503
+        expect post(script, "db", window(1, 2, "outage")).status() == 201
+        expect pieces_of("db") == list_of([window(1, 2, "outage")])
+        expect page.next(100ms).json_at("pieces") == pieces_of("db")
+        expect anonymous().stream("/events").next(100ms).json_at("pieces") == pieces_of("db")
+
+        // This is still arriving when the board stops taking new requests.
+        expect post(script.with_slow_body(3s), "db", window(2, 3, "outage")).status() == 201
+      },
+    )
+
+    expect since.exit_codes() == [0]
+    expect page.wait_for_close(1s) is not none
+
+    start([])
+    expect anonymous().get("/readyz").status() == 200
+    expect pieces_of("db") == list_of([window(1, 3, "outage")])
   })
 }
