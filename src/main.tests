@@ -1,9 +1,13 @@
 // Scenes of posting notices and reading timelines.
 import tasks
+import server/access_test { Customer }
+import server/request_search
 import server/scenarios {
   Reply, TestClient, anonymous, checkpoint, send_sigterm, wait, power_loss, start, stored_rows,
 }
-import ./scenes { at_hour, list_of, new_script, pieces_of, post, window, with_board, withdraw }
+import ./scenes {
+  as_admin, at_hour, list_of, new_script, pieces_of, post, window, with_board, withdraw,
+}
 
 with scenarios
 
@@ -151,5 +155,16 @@ test "a draining board still takes notices and tells pages, and its replacement 
     start([])
     expect anonymous().get("/readyz").status() == 200
     expect pieces_of("db") == list_of([window(1, 3, "outage")])
+  })
+}
+
+// This sends thousands of generated requests, and fails if one breaks a rule in state.stet, causes
+// a panic or gets a 500.
+test "no sequence of requests breaks a rule" (seed: request_search.Seed) {
+  request_search.run(with_board, seed, name => {
+    script = new_script()
+    _ = post(script, name, window(1, 3, "degraded"))
+    _ = withdraw(script, name, post(script, name, window(2, 4, "outage")))
+    Customer { people: [as_admin(), script] }
   })
 }
