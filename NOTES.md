@@ -2,8 +2,10 @@
 
 ## Open questions
 - **Which impacts lie between none and outage?** The board has `none`, `degraded`, `partial_outage` and `outage`, in that order.
-- **How long does the load balancer need?** The board goes on answering for 20 seconds after the signal.
-- **Who may read and who may post?** Anyone may read a timeline. Posting takes a key, and any key works for every component.
+- **How long does the load balancer need?** The board goes on answering for 20 seconds after the signal. An operator who sets `STET_LINGER` to 0 gives up rule 7, and so does a supervisor that kills the board before the drain ends, as Docker does after 10 seconds by default.
+- **Must a deploy have no gap?** Only one process can have the data open, so the replacement starts after the old board exits, and nobody answers in between.
+- **Who may read and who may post?** Anyone may read a timeline. Posting takes a key, and any key may post or withdraw any component's notices.
+- **Should past notices expire?** They don't. A timeline includes them until they're withdrawn.
 
 ## Rules that must always hold
 1. A timeline covers exactly the time that its component's notices cover, and its pieces never overlap.
@@ -13,3 +15,16 @@
 5. Nobody posts or withdraws a notice without a working key.
 6. An open status page is never left with an old timeline.
 7. When it's told to stop, the board says that it isn't ready before it turns anyone away, and answers everyone in between.
+
+## Other rules
+- A notice or a piece includes its start and not its end, so an empty one is refused.
+- Times are RFC 3339 with an offset, in the years 0 to 9999. They're kept to the microsecond, and sent back in UTC.
+- A notice with impact `none` is a piece of the timeline. Time that no notice covers isn't.
+- A component exists once it has a notice. Until then its timeline is empty, and not a 404.
+- A component's name is 1 to 100 of a-z, 0-9, `-`, `_` and `.`, and starts with a letter or a digit. Any other gets 400 when posting, and 404 elsewhere.
+- A notice can't be edited. Post the new one, and withdraw the old.
+- A component may have 10,000 notices, and the team 1,000 keys. One more gets 409.
+- `/events` may skip a timeline that was replaced at once, or repeat one that a new notice didn't alter. A component whose notices were all withdrawn is sent with no pieces, to new pages too.
+- One address may have 100 event streams open. They end when the drain does.
+- There's one admin, whose session can't post notices. Ten minutes after logging in, they have to send `password` to make a key.
+- Keys don't expire, and outlast the admin who made them. A name that was ever the admin's can't be used again, and changing only `ADMIN_PASSWORD` does nothing.
