@@ -52,7 +52,7 @@ On SIGTERM, `/readyz` answers 503 at once, and everything else works as usual fo
 The last two rely on the store doing what its library says.
 
 ## What's checked as it runs
-Every change is refused unless only a key changed the notices, and each component stays within its limit. A notice always ends after it starts.
+Nothing is saved if anyone but a key changed a notice, or if a component would go over its limit. A notice always ends after it starts.
 
 ## What's only tested
 - The routes: reading a notice's JSON, passing the right notices to the merge, and sending the result.
