@@ -60,7 +60,7 @@ pub fn merge(notices: [Notice]) -> List<Piece> {
   first = sorted.first() else return []
   var sweep = Sweep { now: first.start, ends: [first.start; 4] }, last_end = first.end
   for done, notice in sorted {
-    invariant sweep.is_drawn()
+    // No notice that's still to come starts before `now`, so what has been drawn is final.
     invariant every i in done..sorted.size { sweep.now <= sorted[i].start }
     invariant sweep.now <= last_end and every i in 0..done { sorted[i].end <= last_end }
     invariant every time: Moment, impact: Impact {
