@@ -24,7 +24,7 @@
 - A component's name is 1 to 100 of a-z, 0-9, `-`, `_` and `.`, and starts with a letter or a digit. Any other gets 400 when posting, and 404 elsewhere.
 - A notice can't be edited. Post the new one, and withdraw the old.
 - A component may have 10,000 notices, and the team 1,000 keys. One more gets 409.
-- `/events` may skip a timeline that was replaced at once, or repeat one that a new notice didn't alter. A component whose notices were all withdrawn is sent with no pieces, to new pages too.
+- `/events` may send one event for several changes, or one for a notice that left its timeline as it was. Revisions go back if a backup is restored, so a page that reconnects after that should read every timeline.
 - One address may have 100 event streams open. They end when the drain does.
 - There's one admin, whose session can't post notices. Ten minutes after logging in, they have to send `password` to make a key.
 - Keys don't expire, and outlast the admin who made them. A name that was ever the admin's can't be used again, and changing only `ADMIN_PASSWORD` does nothing.

@@ -24,9 +24,9 @@ The last one answers:
 
 | Route | Caller | What it does |
 |-|-|-|
-| `GET /components` | anyone | Lists the components that have notices. If `next` isn't null, pass it as `?from=` for more |
+| `GET /components` | anyone | Lists the components that have notices, each with its `name` and `revision`. If `next` isn't null, pass it as `?from=` for more |
 | `GET /components/NAME/timeline` | anyone | The merged timeline |
-| `GET /events` | anyone | Server-sent events named `timeline`: every timeline, and then each one that changes |
+| `GET /events` | anyone | Server-sent events named `changed`, at once and after each change. A page then lists the components, and reads the timelines whose revision is new to it |
 | `POST /components/NAME/notices` | key | Posts a notice. Its impact is `none`, `degraded`, `partial_outage` or `outage`. Send an `Idempotency-Key` header to make a retry safe |
 | `GET /components/NAME/notices` | key | Lists the notices with their ids |
 | `DELETE /components/NAME/notices/ID` | key | Withdraws a notice |
@@ -47,7 +47,7 @@ On SIGTERM, `/readyz` answers 503 at once, and everything else works as usual fo
 ## What's proved
 - For any notices, in any order, the merged pieces are in order, don't overlap and cover exactly the union of the notices. Each has the worst impact of the notices that cover it, and two that touch have different impacts. An outage is shown just when one was announced. Merging never panics.
 - Looking up a component's notices finds all of them, and no other component's. Posting or withdrawing one leaves the others alone.
-- Every change to a component's notices gives it a new revision, which is what open pages watch.
+- Every change to a component's notices raises the number that open pages watch, and gives the component a new revision if it still has notices.
 
 The last two rely on the store doing what its library says.
 

@@ -6,7 +6,7 @@ import server/scenarios {
   Reply, TestClient, anonymous, checkpoint, send_sigterm, wait, power_loss, start, stored_rows,
 }
 import ./scenes {
-  as_admin, at_hour, list_of, new_script, pieces_of, post, window, with_board, withdraw,
+  as_admin, at_hour, list_of, new_script, open_page, pieces_of, post, window, with_board, withdraw,
 }
 
 with scenarios
@@ -127,11 +127,12 @@ test "whatever fails, an accepted notice is kept, and a retry doesn't post it tw
 
 test "a draining board still takes notices and tells pages, and its replacement has them" {
   with_board(() => {
-    (script, page, since) = (new_script(), anonymous().stream("/events"), checkpoint())
+    (script, since) = (new_script(), checkpoint())
+    var page = open_page()
+    expect page.shown().is_empty()
     expect anonymous().get("/readyz").status() == 200
 
     _ = tasks.all(
-      () => send_sigterm(),
       () => {
         wait(1ms)
         expect anonymous().get("/readyz").status() == 503
@@ -141,16 +142,18 @@ test "a draining board still takes notices and tells pages, and its replacement 
         expect anonymous().get("/readyz").status() == 503
         expect post(script, "db", window(1, 2, "outage")).status() == 201
         expect pieces_of("db") == list_of([window(1, 2, "outage")])
-        expect page.next(100ms).json_at("pieces") == pieces_of("db")
-        expect anonymous().stream("/events").next(100ms).json_at("pieces") == pieces_of("db")
+        expect page.shown() == [("db", pieces_of("db"))]
+        var late_page = open_page()
+        expect late_page.shown() == [("db", pieces_of("db"))]
 
         // This is still arriving when the board stops taking new requests.
         expect post(script.with_slow_body(3s), "db", window(2, 3, "outage")).status() == 201
       },
+      () => send_sigterm(),
     )
 
     expect since.exit_codes() == [0]
-    expect page.wait_for_close(1s) is not none
+    expect page.events.wait_for_close(1s) is not none
 
     start([])
     expect anonymous().get("/readyz").status() == 200

@@ -1,6 +1,6 @@
 // Helpers for the tests that run the real server on a simulated network, disk and clock.
 import json
-import server/scenarios { Reply, TestClient, anonymous, as_user }
+import server/scenarios { OpenStream, Reply, TestClient, anonymous, as_user }
 import ./main
 
 pub fn with_board(scene: fn()) {
@@ -42,3 +42,29 @@ pub fn pieces_of(component: Str) -> Text {
 }
 
 pub fn list_of(windows: [Text]) -> Text { "[{windows.join(",")}]" }
+
+data Listed { name: Text, revision: Int }
+data Listing is json.Json { components: List<Listed> }
+
+// A status page, which reads the board only when it's told to, and only the timelines that changed.
+pub type Page { pub events: OpenStream, timelines: Map<Text, (Int, Text)> = Map() }
+
+pub fn open_page() -> Page { Page { events: anonymous().stream("/events") } }
+
+// Deals with the events of the next 100 ms, and returns each component that it shows, with its
+// pieces.
+pub fn Page.shown(edit self) -> List<(Text, Text)> {
+  for event in @events.read_for(100ms) {
+    expect event.header("event") == "changed"
+    listing = json.decode<Listing>(anonymous().get("/components").body)
+    @timelines = Map.of(listing.components, listed => {
+      if @timelines.get(listed.name) is some(had) and had.0 == listed.revision {
+        return (listed.name, had)
+      }
+
+      (listed.name, (listed.revision, pieces_of(listed.name)))
+    })
+  }
+
+  @timelines.map((name, (_, pieces)) => (name, pieces))
+}

@@ -10,19 +10,12 @@ const max_notices = 10_000
 pub type State {
   pub readonly notices: store.Table<(Text, Text), Notice> = store.Table(),  // by component and id
 
-  // The revision in which each component last changed. One whose notices have all been withdrawn
-  // keeps its row, so that pages are told that its timeline is empty.
-  pub readonly revisions: store.Table<Text, Int, store.InMemory, RevisionIndexes> = store.Table(),
-  last_revision: Int = 0,
+  // The revision in which each component last changed, for those that have notices.
+  pub readonly revisions: store.Table<Text, Int> = store.Table(),
+  pub readonly last_revision: Int = 0,  // Open pages watch this.
 }
 
 pub State is store.Tables
-
-pub data RevisionIndexes { pub revision: store.Index<Int> }
-
-RevisionIndexes is store.Indexes<Text, Int> {
-  fn add_keys(edit self, _component: Text, revision: Int) { @revision.add_unique(revision) }
-}
 
 pub const database = saved_state.Database<State>.new()
 
@@ -64,7 +57,11 @@ pub fn State.withdraw(edit self, component: ComponentName, id: Str) -> Bool {
 
 fn State.mark_changed(edit self, component: Str) {
   @last_revision += 1
-  @revisions.put(component, @last_revision)
+  if @notices.count_under(component) == 0 {
+    @revisions.remove(component)
+  } else {
+    @revisions.put(component, @last_revision)
+  }
 }
 
 pub State is saved_state.Stored {
@@ -79,11 +76,13 @@ pub State is saved_state.Stored {
       tx.user_id.starts_with("key:") or notices.all_changes(before.notices, (_, _, _) => false)
     tx.guard_rule("only a key changes notices", by_a_key)
 
-    // A page is sent each component whose revision is above the last one that it was sent.
+    // A page is told when the last revision rises, and reads each component whose own has changed.
     is_marked = before.last_revision <= last_revision
       and notices.all_changes(before.notices, ((component, _), _, _) => {
-        revisions.get(component) is some(revision)
-          and before.last_revision < revision <= last_revision
+        before.last_revision < last_revision and match revisions.get(component) {
+          some(revision) => before.last_revision < revision <= last_revision
+          none => notices.count_under(component) == 0
+        }
       })
 
     kept_marked = tx.keeps_rule("a changed component gets a new revision", is_marked)

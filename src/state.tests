@@ -23,6 +23,12 @@ test "a changed component gets a new revision" {
   expect not is_allowed("key:1", (state, _) => {
     state.notices.insert(("db", "1"), outage)
     state.revisions.put("db", 0)
+    state.last_revision = 1
+  })
+
+  expect not is_allowed("key:1", (state, _) => {
+    state.notices.insert(("db", "1"), outage)
+    state.last_revision = 1
   })
 }
 

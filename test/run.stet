@@ -82,15 +82,12 @@ fn check_timeline(timeline: Timeline) {
   if timeline.pieces != expected { panic("the timeline is wrong") }
 }
 
-fn first_pushed_timeline(reader: web.Client) -> Timeline {
+fn check_first_event(reader: web.Client) {
   var call = reader.open("/events", web.Request {}, time_limit: 60s), received = List<u8>()
-  loop {
+  while not received.contains("event: changed") {
     var chunk = List<u8>()
     if not call.next(edit chunk) { panic("the stream ended") }
     received.extend(chunk)
-    if received.cut_bytes("data: ").1 is some(rest) and rest.cut('\n') is (line, some(_)) {
-      return json.decode<Timeline>(line)
-    }
   }
 }
 
@@ -119,6 +116,6 @@ fn main() {
     panic("a notice is lost")
   }
 
-  check_timeline(first_pushed_timeline(reader))
+  check_first_event(reader)
   check_drain(board, reader)
 }
