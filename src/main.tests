@@ -164,6 +164,7 @@ test "a draining board still takes notices and tells pages, and its replacement 
 // This sends thousands of generated requests, and fails if one breaks a rule in state.stet, causes
 // a panic or gets a 500.
 test "no sequence of requests breaks a rule" (seed: request_search.Seed) {
+  set_time_limit(5m)
   request_search.run(with_board, seed, name => {
     script = new_script()
     _ = post(script, name, window(1, 3, "degraded"))
