@@ -1,9 +1,10 @@
 // The routes that a status page calls. Anyone may read them.
 import json { Json }
 import server/http { Anyone, Request }
+import server/saved_state
 import server/updates
 import server/verbs { Verbs }
-import ./notice { ComponentName }
+import ./notice { ComponentName, Impact }
 import ./state { database, State }
 import ./timeline { Piece }
 
@@ -32,12 +33,50 @@ fn list_components(_: Anyone, request: Request, wanted: Wanted) -> ComponentList
 
 data Timeline is Json { component: Text, pieces: List<Piece> }
 
+// Whether one of the component's stored notices has this impact at this time.
+spec fn is_announced(state: State, component: Str, time: Moment, impact: Impact) -> Bool {
+  any id: Text {
+    state.notices.row((component, id)) is some(notice)
+      and notice.covers(time)
+      and notice.impact == impact
+  }
+}
+
+// The spec's rule for a timeline, in terms of the stored rows.
+spec fn Timeline.is_right_for(self, state: State) -> Bool {
+  timeline.is_tidy(@pieces) and every time: Moment, impact: Impact {
+    timeline.shows(@pieces, time, impact)
+      == (is_announced(state, @component, time, impact) and every other: Impact {
+        if other.severity > impact.severity { not is_announced(state, @component, time, other) }
+      })
+  }
+}
+
 // A timeline is never stored, so it can't disagree with the notices.
 fn timeline_of(state: State, component: Str) -> Timeline {
+  claim result.component == component and result.is_right_for(state)
+
+  // No stored notice is missing from the timeline, or made to look milder than it is.
+  claim every id: Text, time: Moment {
+    if state.notices.row((component, id)) is some(notice) and notice.covers(time) {
+      any piece in result.pieces {
+        piece.covers(time) and piece.impact.severity >= notice.impact.severity
+      }
+    }
+  }
+
   Timeline { component, pieces: timeline.merge(state.notices_of(component)) }
 }
 
 fn show_timeline(_: Anyone, request: Request, component: ComponentName) -> Timeline {
+  // The reply is the timeline of the component that was asked for, as it's stored during the
+  // request.
+  claim if succeeds { timeline_of returned result }
+  claim before timeline_of(state, merged) {
+    merged == component
+      and any saved_state.Store<State>.state() returned stored { identical(state, stored) }
+  }
+
   database.read(request, state => timeline_of(state, component))
 }
 
