@@ -76,6 +76,11 @@ pub State is saved_state.Stored {
       tx.user_id.starts_with("key:") or notices.all_changes(before.notices, (_, _, _) => false)
     tx.guard_rule("only a key changes notices", by_a_key)
 
+    is_unedited =
+      notices.all_changes(before.notices, (_, was, saved) => was is none or saved is none)
+    kept_unedited = tx.keeps_rule("a notice is never edited", is_unedited)
+    proved require kept_unedited
+
     // A page is told when the last revision rises, and reads each component whose own has changed.
     is_marked = before.last_revision <= last_revision
       and notices.all_changes(before.notices, ((component, _), _, _) => {

@@ -2,44 +2,75 @@
 
 const outage = Notice { start: Moment.epoch(), end: Moment.epoch() + 1h, impact: :outage }
 
-// Returns whether the rules let `user_id` make this edit of an empty board.
-fn is_allowed(user_id: Str, make_edit: fn(edit State, edit Tx)) -> Bool {
-  before = State {}
+// Returns the name or message of a rule that `user_id` breaks by this edit, or none if it's
+// allowed. The board starts with one notice each for "cache" and "gateway", in revisions 1 and 2.
+// Both have the id "1".
+fn broken_by(user_id: Str, make_edit: fn(edit State, edit Tx)) -> Text? {
+  var before = State {}
+  for component in ["cache", "gateway"] {
+    before.notices.insert((component, "1"), outage)
+    before.mark_changed(component)
+  }
+
   var after = copy before, tx = saved_state.fake_tx(user_id, Moment.epoch())
   make_edit(edit after, edit tx)
   saved_state.run_rules(before, after, edit tx)
-  tx.broken_rule is none
+  tx.broken_rule.map(name => "{name}")
 }
 
-test "only a key changes notices" {
-  expect is_allowed("key:1", (state, tx) => { _ = state.post(edit tx, "db", outage) })
-  for user_id in ["", "admin"] {
-    expect not is_allowed(user_id, (state, tx) => { _ = state.post(edit tx, "db", outage) })
-  }
+test "only a key posts or withdraws notices" {
+  user_id = each("key:1", "", "admin")
+  rule: Text? = if user_id == "key:1" { none } else { "only a key changes notices" }
+  expect broken_by(user_id, (state, tx) => { _ = state.post(edit tx, "db", outage) }) == rule
+  expect broken_by(user_id, (state, _) => { _ = state.withdraw("cache", "1") }) == rule
+}
+
+test "not even a key edits a notice" {
+  edited = each(
+    Notice { ..outage, impact: :degraded },
+    Notice { ..outage, start: outage.start + 1m },
+    Notice { ..outage, end: outage.end + 1m },
+  )
+
+  broken = broken_by("key:1", (state, _) => {
+    state.notices.put(("cache", "1"), edited)
+    state.mark_changed("cache")
+  })
+
+  expect broken == "a notice is never edited"
 }
 
 test "a changed component gets a new revision" {
-  expect not is_allowed("key:1", (state, _) => state.notices.insert(("db", "1"), outage))
-  expect not is_allowed("key:1", (state, _) => {
-    state.notices.insert(("db", "1"), outage)
-    state.revisions.put("db", 0)
-    state.last_revision = 1
+  // The component's own revision and the last one, of which at least one is wrong.
+  (revision, last_revision) = each((1, 2), (1, 3), (2, 3), (3, 2), (4, 3))
+  broken = broken_by("key:1", (state, _) => {
+    state.notices.insert(("cache", "2"), outage)
+    state.revisions.put("cache", revision)
+    state.last_revision = last_revision
   })
 
-  expect not is_allowed("key:1", (state, _) => {
+  expect broken == "a changed component gets a new revision"
+}
+
+test "a component's first notice needs a revision" {
+  last_revision = each(2, 3)
+  broken = broken_by("key:1", (state, _) => {
     state.notices.insert(("db", "1"), outage)
-    state.last_revision = 1
+    state.last_revision = last_revision
   })
+
+  expect broken == "a changed component gets a new revision"
 }
 
 test "each component has at most 10,000 notices" {
-  expect is_allowed("key:1", (state, tx) => {
+  at_limit = broken_by("key:1", (state, tx) => {
     for _ in 0..10_000 { _ = state.post(edit tx, "db", outage) }
     _ = state.post(edit tx, "db-2", outage)
   })
 
-  expect not is_allowed(
-    "key:1",
-    (state, tx) => for _ in 0..10_001 { _ = state.post(edit tx, "db", outage) },
-  )
+  over_limit =
+    broken_by("key:1", (state, tx) => for _ in 0..10_001 { _ = state.post(edit tx, "db", outage) })
+
+  expect at_limit is none
+  expect over_limit == "This component has too many notices. Withdraw some old ones."
 }
