@@ -64,6 +64,21 @@ fn State.mark_changed(edit self, component: Str) {
   }
 }
 
+fn State.lists_rightly(self, component: Str) -> Bool {
+  @revisions.has(component) == (@notices.count_under(component) > 0)
+}
+
+// The components that are listed are those that have notices, and the next revision is new to all
+// of them. Unlike a rule, this is also about the components that a change doesn't touch.
+spec fn State.is_valid(self) -> Bool {
+  every component: Text {
+    @revisions.has(component) == (any id: Text { @notices.has((component, id)) })
+      and if @revisions.row(component) is some(revision) { revision <= @last_revision }
+  }
+}
+
+pub proof fn new_state_is_valid() { claim State {}.is_valid() }
+
 pub State is saved_state.Stored {
   keeps_members = true
 
@@ -93,6 +108,23 @@ pub State is saved_state.Stored {
     kept_marked = tx.keeps_rule("a changed component gets a new revision", is_marked)
     proved require kept_marked
 
+    // The same holds for a revision that changes while its notices don't. If it went back, a page
+    // could take it for one that it has already read.
+    is_fresh = revisions.all_changes(before.revisions, (_, _, saved) => {
+      if saved is some(revision) { before.last_revision < revision <= last_revision } else { true }
+    })
+
+    kept_fresh = tx.keeps_rule("a revision is never used again", is_fresh)
+    proved require kept_fresh
+
+    // A change to either table can break this, so it looks at the changed rows of both.
+    notices_agree = notices.all_changes(before.notices, (key, _, _) => after.lists_rightly(key.0))
+    revisions_agree =
+      revisions.all_changes(before.revisions, (key, _, _) => after.lists_rightly(key))
+    is_listed = notices_agree and revisions_agree
+    kept_listed = tx.keeps_rule("a component is listed just while it has notices", is_listed)
+    proved require kept_listed
+
     within_limit = notices.all_changes(before.notices, ((component, _), _, saved) => {
       saved is none or notices.count_under(component) <= max_notices
     })
@@ -102,5 +134,10 @@ pub State is saved_state.Stored {
       within_limit,
       message: "This component has too many notices. Withdraw some old ones.",
     )
+
+    // Only tests skip proofs, to break a rule on purpose.
+    if not tx.skips_proof {
+      proved require if before.is_valid() { after.is_valid() }
+    }
   }
 }

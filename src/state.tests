@@ -62,6 +62,53 @@ test "a component's first notice needs a revision" {
   expect broken == "a changed component gets a new revision"
 }
 
+test "a revision doesn't go back or run ahead, even if its notices stay as they are" {
+  (revision, last_revision) = each((1, 2), (1, 3), (3, 2), (4, 3))
+  broken = broken_by("key:1", (state, _) => {
+    state.revisions.put("gateway", revision)
+    state.last_revision = last_revision
+  })
+
+  expect broken == "a revision is never used again"
+}
+
+test "the last revision doesn't go back" {
+  expect broken_by("key:1", (state, _) => state.last_revision = 1)
+    == "a changed component gets a new revision"
+}
+
+const listing_rule = "a component is listed just while it has notices"
+
+test "a component that has notices stays listed" {
+  broken = broken_by("key:1", (state, tx) => {
+    _ = state.post(edit tx, "db", outage)
+    state.revisions.remove("gateway")
+  })
+
+  expect broken == listing_rule
+}
+
+test "a component isn't listed once its last notice is withdrawn" {
+  // Its revision is either left as it was, or renewed.
+  is_renewed = each(false, true)
+  broken = broken_by("key:1", (state, _) => {
+    state.notices.remove(("cache", "1"))
+    state.last_revision = 3
+    if is_renewed { state.revisions.put("cache", 3) }
+  })
+
+  expect broken == if is_renewed { listing_rule } else { "a changed component gets a new revision" }
+}
+
+test "a component that never had a notice isn't listed" {
+  broken = broken_by("key:1", (state, _) => {
+    state.revisions.put("db", 3)
+    state.last_revision = 3
+  })
+
+  expect broken == listing_rule
+}
+
 test "each component has at most 10,000 notices" {
   at_limit = broken_by("key:1", (state, tx) => {
     for _ in 0..10_000 { _ = state.post(edit tx, "db", outage) }
