@@ -8,3 +8,6 @@ limits src/main.stet
   may edit ($DATA or data) including $MORE_DATA
   // So that the proved rules in src/state.stet cover every change.
   nobody may use saved_state.Tx.skip_proof
+  // The claim in src/main.stet about removing a notice covers only `remove`. The server's upkeep,
+  // which main starts, uses these on the library's own tables.
+  only src/main may use store.Table.clear, store.Table.remove_range, store.Table.remove_range_by

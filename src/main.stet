@@ -7,15 +7,24 @@ import server/config
 import server/http
 import server/members
 import server/saved_state
+import server/store
 import ./admin
+import ./notice { Notice }
 import ./posting
-import ./state { database }
+import ./state { database, State }
 import ./status
 
 // How long the board goes on answering after a termination signal, while the load balancer notices
 // that it isn't ready. That's enough for three failed probes 5 s apart, and leaves running requests
 // time to finish within the 30 s that supervisors often allow. STET_LINGER overrides this.
 const drain_time = 20s
+
+// Only these two routes post and withdraw, and their own claims say which notice it is.
+claim never uses State.post except [posting.post]
+claim never uses State.withdraw except [posting.withdraw]
+
+// An accepted notice stays until it's withdrawn, so no other code removes one.
+claim before store.Table<(Text, Text), Notice>.remove(_, _) inside State.withdraw { true }
 
 fn add_routes(edit router: http.Router<Text>) {
   admin.add_routes(edit router)

@@ -5,7 +5,7 @@ import time { Timestamp }
 import server/http { Created, Reply, Request, Response, SignedIn }
 import server/verbs { Verbs }
 import ./notice { ComponentName, Impact, Notice }
-import ./state { database }
+import ./state { database, State }
 
 pub fn add_routes(edit router: http.Router<Text>) {
   router.with(http.Options { caller_kinds: ["team_key"] }, group => {
@@ -20,6 +20,8 @@ pub fn add_routes(edit router: http.Router<Text>) {
 data NewNotice is Json { start: Timestamp, end: Timestamp, impact: Impact }
 
 fn NewNotice.checked(self) -> Notice {
+  claim fails == (@end.moment() <= @start.moment())
+
   (start, end) = (@start.moment(), @end.moment())
   if end <= start {
     fail error.with_field(error.bad_request("must be after the start"), "end")
@@ -36,6 +38,14 @@ fn PostedNotice.new(id: Str, notice: Notice) -> PostedNotice {
 
 // The first notice for a component creates it, so a bad name gets a 400 that says why, not a 404.
 fn post(script: SignedIn<Text>, request: Request, component: Str, new: NewNotice) -> Response {
+  // What's saved is the notice that was sent, under the component in the path.
+  claim before State.post(_, _, saved_under, saved) {
+    saved_under == component
+      and saved.start == new.start.moment()
+      and saved.end == new.end.moment()
+      and saved.impact == new.impact
+  }
+
   name = error.check_field(
     "component",
     ComponentName.of(component),
@@ -65,6 +75,9 @@ fn withdraw(
   component: ComponentName,
   id: Str,
 ) -> Response {
+  // No notice is withdrawn but the one in the path.
+  claim before State.withdraw(_, from, withdrawn) { from == component and withdrawn == id }
+
   database.write(request, script, (state, _) => {
     if not state.withdraw(component, id) { fail error.not_found() }
     http.empty(204)

@@ -48,6 +48,7 @@ pub fn State.post(edit self, edit tx: Tx, component: ComponentName, notice: Noti
 pub fn State.withdraw(edit self, component: ComponentName, id: Str) -> Bool {
   claim @notices.differs_only_at(old @notices, (component, id))
     and not @notices.has((component, id))
+  claim result == (old @notices).has((component, id))
 
   if not @notices.has((component, id)) { return false }
   @notices.remove((component, id))
