@@ -48,6 +48,23 @@ test "only the admin manages keys" {
   })
 }
 
+test "the team may have 1,000 keys, and revoking one makes room for another" {
+  with_board(() => {
+    admin = as_admin()
+    keys = List.filled_by(1_000, _ => ask_for_key(admin))
+    expect keys.all(key => key.status() == 201)
+    expect ask_for_key(admin).status() == 409
+    expect admin.get("/keys").int_at("keys.size") == 1_000
+    for key in [keys[0], keys[999]] {
+      expect post(holder_of(key), "db", window(1, 2, "outage")).status() == 201
+    }
+
+    expect admin.delete("/keys/{keys[0].text_at("id")}").status() == 204
+    expect ask_for_key(admin).status() == 201
+    expect ask_for_key(admin).status() == 409
+  })
+}
+
 test "a key is shown once, and isn't saved or logged" {
   with_board(() => {
     (admin, since) = (as_admin(), checkpoint())

@@ -49,6 +49,44 @@ test "a notice that makes no sense is refused" {
   })
 }
 
+test "the longest name, and one with each kind of character, works on every route" {
+  name: Text = each("a".repeat(100), "0_link-eu.z9", "a")
+  with_board(() => {
+    script = new_script()
+    posted = post(script, name, window(2, 4, "outage"))
+    expect posted.status() == 201
+    expect anonymous().get("/components").text_at("components.0.name") == name
+    expect anonymous().get("/components/{name}/timeline").text_at("component") == name
+    expect pieces_of(name) == list_of([window(2, 4, "outage")])
+    expect script.get("/components/{name}/notices").json_at("notices") == list_of([posted.body])
+    expect withdraw(script, name, posted).status() == 204
+  })
+}
+
+test "a bad name gets 400 when posting, and 404 elsewhere" {
+  with_board(() => {
+    script = new_script()
+    posted = post(script, "db", window(2, 4, "outage"))
+    for name in ["DB", "_db", ".db", "d%C3%A9", "db%20", "a".repeat(101)] {
+      expect post(script, name, window(2, 4, "outage")).status() == 400
+      expect anonymous().get("/components/{name}/timeline").status() == 404
+      expect script.get("/components/{name}/notices").status() == 404
+      expect withdraw(script, name, posted).status() == 404
+    }
+  })
+}
+
+test "the first and the last time that a notice may have are read back after a restart" {
+  with_board(() => {
+    body =
+      `{"start":"0000-01-01T00:00:00.000Z","end":"9999-12-31T23:59:59.999999Z","impact":"outage"}`
+    expect post(new_script(), "db", body).status() == 201
+    power_loss()
+    start([])
+    expect pieces_of("db") == list_of([body])
+  })
+}
+
 test "a time is kept in UTC, to the microsecond" {
   with_board(() => {
     body =

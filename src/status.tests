@@ -75,6 +75,32 @@ test "however posts and connections interleave, each page ends up with the lates
   })
 }
 
+test "one address may have 100 event streams, and each of them is told of a change" {
+  with_board(() => {
+    // Behind a load balancer, a caller's address is the one in x-forwarded-for.
+    kill()
+    start(["STET_BEHIND_PROXY=http", "HOSTS=127.0.0.1"])
+    script = new_script()
+    office = anonymous().with_header("x-forwarded-for", "203.0.113.1")
+    streams = List.filled_by(100, _ => office.stream("/events"))
+    expect streams.all(stream => stream.next(1s).header("event") == "changed")
+    expect office.stream("/events").response.status() == 429
+
+    // Its other requests, and other addresses' streams, are still answered.
+    expect office.get("/components/db/timeline").status() == 200
+    elsewhere = anonymous().with_header("x-forwarded-for", "203.0.113.2")
+    expect elsewhere.stream("/events").response.status() == 200
+
+    _ = post(script, "db", window(1, 2, "outage"))
+    expect streams.all(stream => stream.next(1s).header("event") == "changed")
+
+    streams[0].close()
+    wait(1s)
+    expect office.stream("/events").response.status() == 200
+    expect office.stream("/events").response.status() == 429
+  })
+}
+
 test "the components that have notices are listed by name, a page at a time" {
   with_board(() => {
     script = new_script()
