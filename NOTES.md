@@ -27,4 +27,5 @@
 - `/events` may send one event for several changes, or one for a notice that left its timeline as it was. Revisions go back if a backup is restored, so a page that reconnects after that should read every timeline.
 - One address may have 100 event streams open. They end when the drain does.
 - There's one admin, whose session can't post notices. Ten minutes after logging in, they have to send `password` to make a key.
+- A request whose key is revoked while its body is still arriving gets 503, and its retry gets 401.
 - Keys don't expire, and outlast the admin who made them. A name that was ever the admin's can't be used again, and changing only `ADMIN_PASSWORD` does nothing.

@@ -1,11 +1,14 @@
 // Scenes of who may do what.
+import tasks
+import server/two_worlds
 import server/scenarios {
-  anonymous, as_user, checkpoint, count_writes_containing, kill, run_command, start, wait,
+  anonymous, as_user, checkpoint, count_writes_containing, fill_in_path, kill, run_command,
+  served_routes, start, wait,
 }
 import ./main
 import ./scenes {
-  as_admin, ask_for_key, holder_of, try_login, new_script, pieces_of, post, window, with_board,
-  withdraw,
+  as_admin, ask_for_key, holder_of, list_of, try_login, new_script, pieces_of, post, window,
+  with_board, withdraw,
 }
 
 with scenarios
@@ -29,6 +32,72 @@ test "posting, listing and withdrawing take a key that hasn't been revoked" {
     expect pieces_of("db") == "[{window(3, 4, "degraded")}]"
     expect withdraw(holder_of(kept), "db", posted).status() == 204
     expect post(holder_of(kept), "db", window(1, 2, "outage")).status() == 201
+  })
+}
+
+test "a key that's revoked while its request is still arriving posts nothing" {
+  with_board(() => {
+    admin = as_admin()
+    (revoked, kept) = (ask_for_key(admin), ask_for_key(admin))
+    (refused, accepted, _) = tasks.all(
+      () => post(holder_of(revoked).with_slow_body(3s), "db", window(1, 2, "outage")),
+      () => post(holder_of(kept).with_slow_body(3s), "db", window(3, 4, "degraded")),
+      () => {
+        wait(1s)
+        expect admin.delete("/keys/{revoked.text_at("id")}").status() == 204
+      },
+    )
+
+    // The server library drops the request, and says to try again. The retry then gets the 401.
+    expect refused.status() == 503 and accepted.status() == 201
+    expect post(holder_of(revoked), "db", window(1, 2, "outage")).status() == 401
+    expect pieces_of("db") == list_of([window(3, 4, "degraded")])
+  })
+}
+
+type Caller = anyone | script | admin
+
+table caller_of(route: Str) -> Caller? {
+  "GET /components"                           => :anyone
+  "GET /components/:component/timeline"       => :anyone
+  "GET /events"                               => :anyone
+  "GET /readyz"                               => :anyone
+  "GET /livez"                                => :anyone
+  "POST /login"                               => :anyone
+  "POST /components/:component/notices"       => :script
+  "GET /components/:component/notices"        => :script
+  "DELETE /components/:component/notices/:id" => :script
+  "POST /keys"                                => :admin
+  "GET /keys"                                 => :admin
+  "DELETE /keys/:id"                          => :admin
+  "POST /logout"                              => :admin
+  else                                        => none
+}
+
+// This asks the server for its routes, so a new one fails here until it's listed above.
+test "each route is open to just the callers that README.md lists" {
+  caller = each(Caller.all)
+  with_board(() => {
+    expect not served_routes().is_empty()
+    for (method, pattern) in served_routes() {
+      client = match caller {
+        :anyone => anonymous()
+        :script => new_script()
+        :admin => as_admin()
+      }
+
+      route = "{method} {pattern}"
+      path = fill_in_path(pattern, ["db"])[0]
+      reply = if route == "GET /events" {
+        client.stream(path).response
+      } else {
+        client.call(method, path, "")
+      }
+
+      meant_for = caller_of(route) else panic("{route} isn't listed")
+      is_open = meant_for == :anyone or meant_for == caller
+      expect (route, reply.status() != 401) == (route, is_open)
+    }
   })
 }
 
@@ -76,6 +145,18 @@ test "a key is shown once, and isn't saved or logged" {
   })
 }
 
+test "nobody but the admin can tell that a key was made, or what it's for" {
+  two_worlds.run(with_board, worlds => {
+    (admin, script) = (as_admin(), new_script())
+    _ = post(script, "db", window(1, 2, "outage"))
+    _ = worlds.secretly(
+      owner: admin,
+      outsiders: [anonymous(), script],
+      () => admin.post("/keys", `{"label":"takeover"}`),
+    )
+  })
+}
+
 test "an old session needs the password to make a key" {
   with_board(() => {
     admin = as_admin()
@@ -93,6 +174,32 @@ test "a new admin shuts out the old one, and the keys go on working" {
     expect ann.get("/keys").status() == 401 and try_login("ann").status() == 403
     expect as_user("bo").with_login(try_login("bo")).get("/keys").int_at("keys.size") == 1
     expect post(script, "db", window(1, 2, "outage")).status() == 201
+  })
+}
+
+test "changing only the password does nothing, and an earlier admin's name can't come back" {
+  with_board(() => {
+    kill()
+    start(["ADMIN_PASSWORD=another password"])
+    expect try_login("ann").status() == 200
+    expect anonymous().post("/login", `{"name":"ann","password":"another password"}`).status()
+      == 401
+
+    kill()
+    start(["ADMIN_NAME=bo", "ADMIN_PASSWORD=bo's password"])
+    kill()
+    start(["ADMIN_NAME=ann", "ADMIN_PASSWORD=ann's password"])
+    expect try_login("ann").status() == 403 and try_login("bo").status() == 200
+  })
+}
+
+test "a key and a past notice outlast a year" {
+  with_board(() => {
+    script = new_script()
+    posted = post(script, "db", window(1, 2, "outage"))
+    wait(24h * 400)
+    expect pieces_of("db") == list_of([window(1, 2, "outage")])
+    expect withdraw(script, "db", posted).status() == 204
   })
 }
 
