@@ -163,6 +163,27 @@ test "whatever fails, an accepted notice is kept, and a retry doesn't post it tw
   })
 }
 
+test "whatever fails, a withdrawn notice stays withdrawn, and takes no other with it" {
+  with_board(() => {
+    script = new_script()
+    names: List<Text> = ["db", "gateway"]
+    posted = names.map(name => post(script, name, window(1, 2, "outage")))
+    kept = post(script, "db", window(3, 4, "degraded"))
+    replies = simulate(() => tasks.map_index(2, i => withdraw(script, names[i], posted[i])))
+
+    is_listed = anonymous().get("/components").contains("gateway")
+    expect is_listed == (pieces_of("gateway") != "[]")
+    for i, name in names {
+      is_there = script.get("/components/{name}/notices").contains(posted[i].text_at("id"))
+      if replies[i].end is :status(204) { expect not is_there }
+      expect withdraw(script, name, posted[i]).status() == if is_there { 204 } else { 404 }
+    }
+
+    expect script.get("/components/db/notices").json_at("notices") == list_of([kept.body])
+    expect anonymous().get("/components").int_at("components.size") == 1
+  })
+}
+
 test "a draining board still takes notices and tells pages, and its replacement has them" {
   with_board(() => {
     (script, since) = (new_script(), checkpoint())
