@@ -160,8 +160,11 @@ test "nobody but the admin can tell that a key was made, or what it's for" {
 test "an old session needs the password to make a key" {
   with_board(() => {
     admin = as_admin()
-    wait(11m)
+    wait(9m)
+    expect ask_for_key(admin).status() == 201
+    wait(2m)
     expect ask_for_key(admin).status() == 403
+    expect admin.post("/keys", `{"label":"deploys","password":"a wrong guess"}`).status() == 403
     expect admin.post("/keys", `{"label":"deploys","password":"ann's password"}`).status() == 201
   })
 }

@@ -117,6 +117,24 @@ test "the components that have notices are listed by name, a page at a time" {
   })
 }
 
+test "a list of more than 1,000 components goes on in a second page" {
+  with_board(() => {
+    script = new_script()
+    for i in 0..1_001 {
+      _ = post(script, "link-{i.zero_pad(4)}", window(1, 2, "none"))
+    }
+
+    first = anonymous().get("/components")
+    expect first.int_at("components.size") == 1_000
+    rest = anonymous().get("/components?from={first.text_at("next")}")
+    expect rest.json_at("components") == `[{"name":"link-1000","revision":1001}]`
+    expect rest.json_at("next") == "null"
+    for limit in [0, 1_001] {
+      expect anonymous().get("/components?limit={limit}").status() == 400
+    }
+  })
+}
+
 test "a page on another site can read the board only if its origin is listed" {
   with_board(() => {
     origin = "https://status.example.com"

@@ -58,19 +58,19 @@ fn post(script: web.Client, notice: Window) -> u16? {
 
 // One long notice with an outage in every other minute makes the most pieces that there can be.
 fn fill(script: web.Client) {
-  statuses = tasks.map_index(most_notices, max_tasks: 64, i => {
-    minute = 2 * (most_notices - i) - 1
-    post(
-      script,
-      if i == 0 {
-        window(0, last_minute, "degraded")
-      } else {
-        window(minute, minute + 1, "outage")
-      },
-    )
+  statuses = tasks.map_index(most_notices - 1, max_tasks: 64, i => {
+    minute = 2 * (most_notices - i) - 3
+    post(script, window(minute, minute + 1, "outage"))
   })
 
   if not statuses.all(status => status == 201) { panic("a notice was refused") }
+
+  // Several callers race for the last place.
+  racers = tasks.map_index(16, _ => post(script, window(0, last_minute, "degraded")))
+  if racers.count(status => status == 201) != 1 or racers.count(status => status == 409) != 15 {
+    panic("the last place didn't go to just one caller")
+  }
+
   if post(script, window(0, 1, "outage")) != 409 { panic("a notice over the limit was accepted") }
 }
 
