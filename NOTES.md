@@ -3,6 +3,7 @@
 ## Open questions
 - **Which impacts lie between none and outage?** The board has `none`, `degraded`, `partial_outage` and `outage`, in that order.
 - **How long does the load balancer need?** The board goes on answering for 20 seconds after the signal. An operator who sets `STET_LINGER` to 0 gives up rule 7, and so does a supervisor that kills the board before the drain ends, as Docker does after 10 seconds by default.
+- **Which signals count as termination?** SIGTERM and SIGINT start the drain. SIGHUP ends the board at once.
 - **Must a deploy have no gap?** Only one process can have the data open, so the replacement starts after the old board exits, and nobody answers in between.
 - **Who may read and who may post?** Anyone may read a timeline. Posting takes a key, and any key may post or withdraw any component's notices.
 - **Should past notices expire?** They don't. A timeline includes them until they're withdrawn.
@@ -15,6 +16,8 @@
 5. Nobody posts or withdraws a notice without a working key.
 6. An open status page is never left with an old timeline.
 7. When it's told to stop, the board says that it isn't ready before it turns anyone away, and answers everyone in between.
+8. A notice is never edited. To change one, post the new one and withdraw the old.
+9. The list of components has every component that has notices, and no other.
 
 ## Other rules
 - A notice or a piece includes its start and not its end, so an empty one is refused.
@@ -22,7 +25,6 @@
 - A notice with impact `none` is a piece of the timeline. Time that no notice covers isn't.
 - A component exists once it has a notice. Until then its timeline is empty, and not a 404.
 - A component's name is 1 to 100 of a-z, 0-9, `-`, `_` and `.`, and starts with a letter or a digit. Any other gets 400 when posting, and 404 elsewhere.
-- A notice can't be edited. Post the new one, and withdraw the old.
 - A component may have 10,000 notices, and the team 1,000 keys. One more gets 409.
 - `/events` may send one event for several changes, or one for a notice that left its timeline as it was. Revisions go back if a backup is restored, so a page that reconnects after that should read every timeline.
 - One address may have 100 event streams open. They end when the drain does.

@@ -45,19 +45,25 @@ The last one answers:
 On SIGTERM, `/readyz` answers 503 at once, and everything else works as usual for the drain time. The board then stops taking requests, gives running ones up to 9 more seconds, and exits.
 
 ## What's proved
-- For any notices, in any order, the merged pieces are in order, don't overlap and cover exactly the union of the notices. Each has the worst impact of the notices that cover it, and two that touch have different impacts. An outage is shown just when one was announced. Merging never panics.
-- Looking up a component's notices finds all of them, and no other component's. Posting or withdrawing one leaves the others alone.
-- Every change to a component's notices raises the number that open pages watch, and gives the component a new revision if it still has notices.
+- **The merge.** For any notices, in any order, the merged pieces are in order, don't overlap and cover exactly the union of the notices. Each has the worst impact of the notices that cover it, and two that touch have different impacts. An outage is shown just when one was announced. Merging never panics.
+- **The timeline route.** Any timeline that it returns is that merge of all of the named component's notices, and no others, as they were stored during the request. So no stored notice is left out, or shown as milder than it is. That it does answer, and its JSON, are only tested.
+- **Posting and withdrawing.** A post saves no notice but the one that was sent, under the component in its path, and a withdrawal removes none but the one in its path. Both leave every other notice alone. No other route removes a notice, and no route edits one. That a valid request is carried out, and what it's answered, are only tested.
+- **The list of components.** On a board that started empty, the stored list has just the components that have notices, after every change. Sending it a page at a time is only tested.
+- **Revisions.** Every change to a component's notices raises the number that open pages watch, and gives the component a new revision if it still has notices. No change sets a revision back or gives a component one that it had before, though restoring a backup does. Telling the pages is only tested.
 
-The last two rely on the store doing what its library says.
+All but the first rely on the store doing what its library says. They begin once a request has been parsed, and end before the reply is written or a change reaches the disk.
+
+The compiler also checks the limits in package.stet: only the code for startup, signing in and the admin's routes reads the stored keys and passwords, no change skips its proofs, and the board's tables lose rows only one at a time.
 
 ## What's checked as it runs
-Nothing is saved if anyone but a key changed a notice, or if a component would go over its limit. A notice always ends after it starts.
+Nothing is saved if anyone but a key changed a notice, or if a component would go over its limit. These two aren't proved. A notice always ends after it starts. The proved rules about edits, the list and revisions are checked at each change too.
 
 ## What's only tested
-- The routes: reading a notice's JSON, passing the right notices to the merge, and sending the result.
+- The routes' paths, statuses and JSON, and which names and times are accepted. Generated posts, withdrawals, power failures and deploys are compared with a plain list of notices.
 - Readiness fails before the first request is refused, and requests in between are answered.
-- An accepted notice survives crashes, power failures and disk faults, and a retry doesn't post it twice.
-- A missing, forged or revoked key is refused, and only the admin manages keys.
+- An accepted notice or withdrawal survives crashes, power failures and disk faults, and a retry doesn't post a notice twice.
+- Each route is open to just the callers in the table above. A missing, forged or revoked key is refused, even if it's revoked while its request is arriving.
+- A key is never saved or logged, and no reply to a reader or a script gives away that another key was made, or its label. How long a reply takes isn't compared.
 - Open pages end up with the latest timelines.
-- The built program handles a component with the most notices that it may have, through a kill and a drain.
+- The limits on keys, event streams and the component list's pages, at and just past each.
+- The built program handles a component with the most notices that it may have, through a race for the last place, a kill and a drain.
