@@ -101,6 +101,31 @@ test "each route is open to just the callers that README.md lists" {
   })
 }
 
+// Opens status pages, each from an address of its own, until the board has no room for another.
+fn fill_with_pages() {
+  for i in 0..50_000 {
+    page = anonymous().with_header("x-forwarded-for", "203.0.{i / 250}.{i % 250 + 1}")
+    status = page.stream("/events").response.status()
+    if status == 503 { return }
+    expect status == 200
+  }
+
+  panic("the board never ran out of room")
+}
+
+test "however many pages are open, the admin can log in and revoke a key" {
+  set_time_limit(5m)
+  with_board(() => {
+    start(["STET_BEHIND_PROXY=http", "HOSTS=127.0.0.1"])
+    leaked = ask_for_key(as_admin())
+    fill_with_pages()
+
+    expect try_login("ann").status() == 200
+    expect as_admin().delete("/keys/{leaked.text_at("id")}").status() == 204
+    expect post(holder_of(leaked), "db", window(1, 2, "outage")).status() == 401
+  })
+}
+
 test "only the admin manages keys" {
   with_board(() => {
     admin = as_admin()
