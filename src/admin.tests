@@ -2,8 +2,8 @@
 import tasks
 import server/two_worlds
 import server/scenarios {
-  anonymous, as_user, checkpoint, count_writes_containing, fill_in_path, kill, run_command,
-  served_routes, start, wait,
+  Call, TestClient, anonymous, as_user, checkpoint, count_writes_containing, fill_in_path, kill,
+  run_command, served_routes, start, wait,
 }
 import ./main
 import ./scenes {
@@ -74,18 +74,21 @@ table caller_of(route: Str) -> Caller? {
   else                                        => none
 }
 
+fn Caller.client(self) -> TestClient {
+  match self {
+    :anyone => anonymous()
+    :script => new_script()
+    :admin => as_admin()
+  }
+}
+
 // This asks the server for its routes, so a new one fails here until it's listed above.
 test "each route is open to just the callers that README.md lists" {
   caller = each(Caller.all)
   with_board(() => {
     expect not served_routes().is_empty()
     for (method, pattern) in served_routes() {
-      client = match caller {
-        :anyone => anonymous()
-        :script => new_script()
-        :admin => as_admin()
-      }
-
+      client = caller.client()
       route = "{method} {pattern}"
       path = fill_in_path(pattern, ["db"])[0]
       reply = if route == "GET /events" {
@@ -123,6 +126,28 @@ test "however many pages are open, the admin can log in and revoke a key" {
     expect try_login("ann").status() == 200
     expect as_admin().delete("/keys/{leaked.text_at("id")}").status() == 204
     expect post(holder_of(leaked), "db", window(1, 2, "outage")).status() == 401
+  })
+}
+
+// A request to each route that the board serves but /events, from the caller that it's meant for.
+fn request_for_each_route() -> List<(Text, Call)> {
+  served_routes().filter_map(((method, pattern)) => {
+    route = "{method} {pattern}"
+    if route == "GET /events" { return none }
+    caller = caller_of(route) else panic("{route} isn't listed")
+    (route, caller.client().new_request(method, fill_in_path(pattern, ["db"])[0], ""))
+  })
+}
+
+test "however many pages are open, every other route answers as it does with none" {
+  set_time_limit(5m)
+  with_board(() => {
+    start(["STET_BEHIND_PROXY=http", "HOSTS=127.0.0.1"])
+    usual = request_for_each_route().map(((route, request)) => (route, request.send().status()))
+    requests = request_for_each_route()
+    fill_with_pages()
+
+    for i, (route, request) in requests { expect (route, request.send().status()) == usual[i] }
   })
 }
 
