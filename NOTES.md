@@ -18,6 +18,7 @@
 7. When it's told to stop, the board says that it isn't ready before it turns anyone away, and answers everyone in between.
 8. A notice is never edited. To change one, post the new one and withdraw the old.
 9. The list of components has every component that has notices, and no other.
+10. However many status pages are open, every route but `/events` still answers.
 
 ## Other rules
 - A notice or a piece includes its start and not its end, so an empty one is refused.
@@ -27,7 +28,8 @@
 - A component's name is 1 to 100 of a-z, 0-9, `-`, `_` and `.`, and starts with a letter or a digit. Any other gets 400 when posting, and 404 elsewhere.
 - A component may have 10,000 notices, and the team 1,000 keys. One more gets 409.
 - `/events` may send one event for several changes, or one for a notice that left its timeline as it was. Revisions go back if a backup is restored, so a page that reconnects after that should read every timeline.
-- One address may have 100 event streams open. They end when the drain does.
+- One address may have 100 event streams open. The whole board has room for 3 for each MiB of its memory limit, or about a third of its limit on open files if that's fewer. Past that, a new stream waits up to 30 seconds and gets 503, or replaces one from the address that has the most. They all end when the drain does.
+- After five wrong passwords in a row from one address, its logins get 429 until the time in `Retry-After`, even with the right password.
 - There's one admin, whose session can't post notices. Ten minutes after logging in, they have to send `password` to make a key.
 - A request whose key is revoked while its body is still arriving gets 503, and its retry gets 401.
 - Keys don't expire, and outlast the admin who made them. A name that was ever the admin's can't be used again, and changing only `ADMIN_PASSWORD` does nothing.

@@ -64,6 +64,6 @@ Nothing is saved if anyone but a key changed a notice, or if a component would g
 - An accepted notice or withdrawal survives crashes, power failures and disk faults, and a retry doesn't post a notice twice.
 - Each route is open to just the callers in the table above. A missing, forged or revoked key is refused, even if it's revoked while its request is arriving.
 - A key is never saved or logged, and no reply to a reader or a script gives away that another key was made, or its label. How long a reply takes isn't compared.
-- Open pages end up with the latest timelines.
+- Open pages end up with the latest timelines. When they fill the board's room for streams, every other route still answers.
 - The limits on keys, event streams and the component list's pages, at and just past each.
 - The built program handles a component with the most notices that it may have, through a race for the last place, a kill and a drain.

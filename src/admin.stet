@@ -31,8 +31,9 @@ pub fn add_routes(edit router: http.Router<Text>) {
   router.read("GET /keys", list_keys)
   router.write("DELETE /keys/:id", revoke_key)
 
-  // These hash a password, so they get a longer time limit.
-  router.with(members.slow, group => {
+  // These hash a password. They don't use members.slow, because a route with a time limit of its
+  // own shares its slots with event streams, and open pages can take all of those.
+  router.with(http.Options { sensitive: true, cancel_on_disconnect: true }, group => {
     group.write("POST /login", log_in)
     group.write("POST /keys", create_key)
   })

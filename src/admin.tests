@@ -219,6 +219,19 @@ test "an old session needs the password to make a key" {
   })
 }
 
+test "after five wrong passwords in a row, a login gets 429 until it's time to try again" {
+  with_board(() => {
+    for _ in 0..5 {
+      expect anonymous().post("/login", `{"name":"ann","password":"a wrong guess"}`).status() == 401
+    }
+
+    refused = try_login("ann")
+    expect refused.status() == 429
+    wait(1s * (refused.header("retry-after").to_int() else panic("it isn't a number")))
+    expect try_login("ann").status() == 200
+  })
+}
+
 test "a new admin shuts out the old one, and the keys go on working" {
   with_board(() => {
     (ann, script) = (as_admin(), new_script())
