@@ -1,6 +1,8 @@
 // Helpers for the tests that run the real server on a simulated network, disk and clock.
 import json
-import server/scenarios { OpenStream, Reply, TestClient, anonymous, as_user }
+import server/scenarios {
+  OpenStream, Reply, TestClient, anonymous, as_user, kill, main_host, start,
+}
 import ./main
 
 pub fn with_board(scene: fn()) {
@@ -42,6 +44,20 @@ pub fn pieces_of(component: Str) -> Text {
 }
 
 pub fn list_of(windows: [Text]) -> Text { "[{windows.join(",")}]" }
+
+// A copy of the files on the board's disk.
+pub type Backup { files: Map<Text, List<u8>> }
+
+pub fn back_up() -> Backup {
+  Backup { files: main_host().edit_disk(disk => copy disk.files) }
+}
+
+// Stops the board, and starts it again with the data that it had at the backup.
+pub fn Backup.restore(self) {
+  kill()
+  main_host().edit_disk(disk => { disk.files = @files })
+  start([])
+}
 
 data Listed { name: Text, revision: Int }
 data Listing is json.Json { components: List<Listed> }

@@ -1,7 +1,9 @@
 // Scenes of status pages.
 import tasks
 import server/scenarios { anonymous, kill, start, wait }
-import ./scenes { list_of, new_script, open_page, pieces_of, post, window, with_board, withdraw }
+import ./scenes {
+  back_up, list_of, new_script, open_page, pieces_of, post, window, with_board, withdraw,
+}
 
 with scenarios
 
@@ -43,6 +45,22 @@ test "a page that reconnects after a restart catches up, and then follows change
     expect page.shown() == [("db", db)]
     _ = post(script, "gateway", window(5, 6, "degraded"))
     expect page.shown() == [("db", db), ("gateway", list_of([window(5, 6, "degraded")]))]
+  })
+}
+
+test "a page that reconnects after a backup is restored shows an outage that was posted since" {
+  with_board(() => {
+    script = new_script()
+    backup = back_up()
+    var page = open_page()
+    _ = post(script, "db", window(1, 2, "none"))
+    expect page.shown() == [("db", list_of([window(1, 2, "none")]))]
+
+    backup.restore()
+    expect pieces_of("db") == "[]"
+    expect post(script, "db", window(3, 4, "outage")).status() == 201
+    page.events = anonymous().stream("/events")
+    expect page.shown() == [("db", list_of([window(3, 4, "outage")]))]
   })
 }
 
