@@ -1,6 +1,6 @@
 // Runs generated actions on the real server and on a plain list of notices, and compares them.
 import server/scenarios { TestClient, anonymous, power_loss, send_sigterm, start }
-import ./scenes { list_of, new_script, open_page, pieces_of, post, window, with_board }
+import ./scenes { back_up, list_of, new_script, open_page, pieces_of, post, window, with_board }
 
 with scenarios
 
@@ -15,8 +15,15 @@ type Hour = Int where 0 <= it < 6
 type Hours = Int where 1 <= it <= 4
 data Booking { component: Component, from: Hour, hours: Hours, severity: Severity }
 
-// `nth` picks one of the ids that were ever given out, which may be gone or another component's.
-type Action = post(Booking) | withdraw(component: Component, nth: u8) | lose_power | deploy
+// A withdrawal's `nth` picks one of the ids that were given out, which may be gone or another
+// component's. A restore's picks one of the backups, which are made before every action.
+type Action =
+  | post(Booking)
+  | withdraw(component: Component, nth: u8)
+  | lose_power
+  | deploy
+  | restore(nth: u8)
+
 type Actions = List<Action> where it.size <= 24
 
 data Posted { id: Text, body: Text, booking: Booking, is_withdrawn: Bool = false }
@@ -68,12 +75,22 @@ fn check_board(script: TestClient, edit page: scenes.Page, model: [Posted]) {
   expect page.shown() == listed
 }
 
+// A page that has been away may hold any revision that was ever listed, and doesn't read a timeline
+// again while its revision is the same. So one revision must never stand for two timelines.
+fn check_revisions(page: scenes.Page, edit ever_shown: Map<(Text, Int), Text>) {
+  for name, (revision, pieces) in page.timelines {
+    expect ever_shown.get_or_insert((name, revision), pieces) == pieces
+  }
+}
+
 test "the board and an open page agree with a plain list of notices" (actions: Actions) {
   set_time_limit(5m)
   with_board(() => {
     script = new_script()
     var model = List<Posted>(), page = open_page()
+    var backups = List<(scenes.Backup, List<Posted>)>(), ever_shown = Map<(Text, Int), Text>()
     for action in actions {
+      backups.push((back_up(), model))
       match action {
         :post(booking) => model.push(post_booking(script, booking))
         :withdraw(component, nth) => if not model.is_empty() {
@@ -84,9 +101,16 @@ test "the board and an open page agree with a plain list of notices" (actions: A
           start([])
           page.events = anonymous().stream("/events")
         }
+        :restore(nth) => {
+          (backup, model_then) = backups[Int(nth) % backups.size]
+          backup.restore()
+          model = model_then
+          page.events = anonymous().stream("/events")
+        }
       }
 
       check_board(script, edit page, model)
+      check_revisions(page, edit ever_shown)
     }
   })
 }

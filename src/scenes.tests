@@ -63,7 +63,7 @@ data Listed { name: Text, revision: Int }
 data Listing is json.Json { components: List<Listed> }
 
 // A status page, which reads the board only when it's told to, and only the timelines that changed.
-pub type Page { pub events: OpenStream, timelines: Map<Text, (Int, Text)> = Map() }
+pub type Page { pub events: OpenStream, pub timelines: Map<Text, (Int, Text)> = Map() }
 
 pub fn open_page() -> Page { Page { events: anonymous().stream("/events") } }
 
