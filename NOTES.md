@@ -27,7 +27,8 @@
 - A component exists once it has a notice. Until then its timeline is empty, and not a 404.
 - A component's name is 1 to 100 of a-z, 0-9, `-`, `_` and `.`, and starts with a letter or a digit. Any other gets 400 when posting, and 404 elsewhere.
 - A component may have 10,000 notices, and the team 1,000 keys. One more gets 409.
-- `/events` may send one event for several changes, or one for a notice that left its timeline as it was. Revisions go back if a backup is restored, so a page that reconnects after that should read every timeline.
+- `/events` may send one event for several changes, or one for a notice that left its timeline as it was.
+- Revisions aren't consecutive, and can go back when a backup is restored. Those given out after a restore are still new, as long as the machine's clock hasn't been set back.
 - One address may have 100 event streams open. The whole board has room for 3 for each MiB of its memory limit, or about a third of its limit on open files if that's fewer. Past that, a new stream waits up to 30 seconds and gets 503, or replaces one from the address that has the most. They all end when the drain does.
 - After five wrong passwords in a row from one address, its logins get 429 until the time in `Retry-After`, even with the right password.
 - There's one admin, whose session can't post notices. Ten minutes after logging in, they have to send `password` to make a key.

@@ -26,7 +26,7 @@ The last one answers:
 |-|-|-|
 | `GET /components` | anyone | Lists the components that have notices, each with its `name` and `revision`. If `next` isn't null, pass it as `?from=` for more |
 | `GET /components/NAME/timeline` | anyone | The merged timeline |
-| `GET /events` | anyone | Server-sent events named `changed`, at once and after each change. A page then lists the components, and reads the timelines whose revision is new to it |
+| `GET /events` | anyone | Server-sent events named `changed`, at once and after each change. A page then lists the components, and reads the timelines whose revision differs from the one that it has |
 | `POST /components/NAME/notices` | key | Posts a notice. Its impact is `none`, `degraded`, `partial_outage` or `outage`. Send an `Idempotency-Key` header to make a retry safe |
 | `GET /components/NAME/notices` | key | Lists the notices with their ids |
 | `DELETE /components/NAME/notices/ID` | key | Withdraws a notice |
@@ -49,7 +49,7 @@ On SIGTERM, `/readyz` answers 503 at once, and everything else works as usual fo
 - **The timeline route.** Any timeline that it returns is that merge of all of the named component's notices, and no others, as they were stored during the request. So no stored notice is left out, or shown as milder than it is. That it does answer, and its JSON, are only tested.
 - **Posting and withdrawing.** The notice that a post saves is the one that was sent, under the component in its path, and the one that a withdrawal removes is the one in its path. Each of those steps leaves every other notice alone. No other route removes a notice, and no route edits one. That a valid request is carried out, once, and adds nothing else is only tested, and so is its reply.
 - **The list of components.** On a board that started empty, the stored list has just the components that have notices, after every change. Sending it a page at a time is only tested.
-- **Revisions.** Every change to a component's notices raises the number that open pages watch, and gives the component a new revision if it still has notices. No change sets a revision back or gives a component one that it had before, though restoring a backup does. Telling the pages is only tested.
+- **Revisions.** Every change to a component's notices raises the number that open pages watch, and gives the component a new revision if it still has notices. No change sets a revision back or gives a component one that it had before. Telling the pages is only tested, and so is what happens after a backup is restored.
 
 All but the first rely on the store doing what its library says. They begin once a request has been parsed, and end before the reply is written or a change reaches the disk.
 
@@ -59,7 +59,7 @@ The compiler also checks the limits in package.stet: only the code for startup, 
 Nothing is saved if anyone but a key changed a notice, or if a component would go over its limit. These two aren't proved. A notice always ends after it starts. The proved rules about edits, the list and revisions are checked at each change too.
 
 ## What's only tested
-- The routes' paths, statuses and JSON, and which names and times are accepted. Generated posts, withdrawals, power failures and deploys are compared with a plain list of notices.
+- The routes' paths, statuses and JSON, and which names and times are accepted. Generated posts, withdrawals, power failures, deploys and restored backups are compared with a plain list of notices.
 - Readiness fails before the first request is refused, and requests in between are answered.
 - An accepted notice or withdrawal survives crashes, power failures and disk faults, and a retry doesn't post a notice twice.
 - Each route is open to just the callers in the table above. A missing, forged or revoked key is refused, even if it's revoked while its request is arriving.

@@ -76,10 +76,10 @@ fn withdraw(
   id: Str,
 ) -> Response {
   // No notice is withdrawn but the one in the path.
-  claim before State.withdraw(_, from, withdrawn) { from == component and withdrawn == id }
+  claim before State.withdraw(_, _, from, withdrawn) { from == component and withdrawn == id }
 
-  database.write(request, script, (state, _) => {
-    if not state.withdraw(component, id) { fail error.not_found() }
+  database.write(request, script, (state, tx) => {
+    if not state.withdraw(tx, component, id) { fail error.not_found() }
     http.empty(204)
   })
 }

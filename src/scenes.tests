@@ -1,7 +1,7 @@
 // Helpers for the tests that run the real server on a simulated network, disk and clock.
 import json
 import server/scenarios {
-  OpenStream, Reply, TestClient, anonymous, as_user, kill, main_host, start,
+  OpenStream, Reply, TestClient, anonymous, as_user, main_host, power_loss, start,
 }
 import ./main
 
@@ -54,7 +54,9 @@ pub fn back_up() -> Backup {
 
 // Stops the board, and starts it again with the data that it had at the backup.
 pub fn Backup.restore(self) {
-  kill()
+  // After a mere kill, the disk would still have unsynced changes, and a later power failure would
+  // undo the restore along with those.
+  power_loss()
   main_host().edit_disk(disk => { disk.files = @files })
   start([])
 }

@@ -40,24 +40,26 @@ pub fn State.post(edit self, edit tx: Tx, component: ComponentName, notice: Noti
 
   id = tx.new_id()
   @notices.insert((component, id), notice)
-  @mark_changed(component)
+  @mark_changed(component, tx.now)
   id
 }
 
 // Removes a notice. Returns false if the component has none with this id.
-pub fn State.withdraw(edit self, component: ComponentName, id: Str) -> Bool {
+pub fn State.withdraw(edit self, tx: Tx, component: ComponentName, id: Str) -> Bool {
   claim @notices.differs_only_at(old @notices, (component, id))
     and not @notices.has((component, id))
   claim result == (old @notices).has((component, id))
 
   if not @notices.has((component, id)) { return false }
   @notices.remove((component, id))
-  @mark_changed(component)
+  @mark_changed(component, tx.now)
   true
 }
 
-fn State.mark_changed(edit self, component: Str) {
-  @last_revision += 1
+// Revisions keep up with the clock, since a plain count would give out the same ones again after a
+// backup is restored. In microseconds, they fit JavaScript's numbers until the year 2255.
+fn State.mark_changed(edit self, component: Str, now: Moment) {
+  @last_revision = max(@last_revision + 1, now.micros())
   if @notices.count_under(component) == 0 {
     @revisions.remove(component)
   } else {

@@ -9,7 +9,7 @@ fn broken_by(user_id: Str, make_edit: fn(edit State, edit Tx)) -> Text? {
   var before = State {}
   for component in ["cache", "gateway"] {
     before.notices.insert((component, "1"), outage)
-    before.mark_changed(component)
+    before.mark_changed(component, Moment.epoch())
   }
 
   var after = copy before, tx = saved_state.fake_tx(user_id, Moment.epoch())
@@ -22,7 +22,7 @@ test "only a key posts or withdraws notices" {
   user_id = each("key:1", "", "admin")
   rule: Text? = if user_id == "key:1" { none } else { "only a key changes notices" }
   expect broken_by(user_id, (state, tx) => { _ = state.post(edit tx, "db", outage) }) == rule
-  expect broken_by(user_id, (state, _) => { _ = state.withdraw("cache", "1") }) == rule
+  expect broken_by(user_id, (state, tx) => { _ = state.withdraw(tx, "cache", "1") }) == rule
 }
 
 test "not even a key edits a notice" {
@@ -32,9 +32,9 @@ test "not even a key edits a notice" {
     Notice { ..outage, end: outage.end + 1m },
   )
 
-  broken = broken_by("key:1", (state, _) => {
+  broken = broken_by("key:1", (state, tx) => {
     state.notices.put(("cache", "1"), edited)
-    state.mark_changed("cache")
+    state.mark_changed("cache", tx.now)
   })
 
   expect broken == "a notice is never edited"

@@ -1,6 +1,7 @@
 // Scenes of status pages.
+import json
 import tasks
-import server/scenarios { anonymous, kill, start, wait }
+import server/scenarios { anonymous, kill, move_clock, start, wait }
 import ./scenes {
   back_up, list_of, new_script, open_page, pieces_of, post, window, with_board, withdraw,
 }
@@ -64,6 +65,19 @@ test "a page that reconnects after a backup is restored shows an outage that was
   })
 }
 
+test "revisions rise when the clock is set back, and JavaScript can tell them apart" {
+  with_board(() => {
+    script = new_script()
+    revisions = [0h, -1h, 0h].map(step => {
+      move_clock(step)
+      expect post(script, "db", window(1, 2, "outage")).status() == 201
+      anonymous().get("/components").int_at("components.0.revision")
+    })
+
+    expect revisions[0] < revisions[1] < revisions[2] < 1 << 53
+  })
+}
+
 test "however posts and connections interleave, each page ends up with the latest timelines" {
   with_board(() => {
     script = new_script()
@@ -119,14 +133,21 @@ test "one address may have 100 event streams, and each of them is told of a chan
   })
 }
 
+fn listed(name: Str, revision: Int) -> Text {
+  json.object().put("name", name).put("revision", revision).finish()
+}
+
 test "the components that have notices are listed by name, a page at a time" {
   with_board(() => {
     script = new_script()
     for name in ["link.eu", "db", "gateway"] { _ = post(script, name, window(1, 2, "none")) }
     _ = withdraw(script, "cache", post(script, "cache", window(1, 2, "none")))
-    (db, gateway) = (`{"name":"db","revision":2}`, `{"name":"gateway","revision":3}`)
-    link = `{"name":"link.eu","revision":1}`
-    expect anonymous().get("/components").json_at("components") == list_of([db, gateway, link])
+    all = anonymous().get("/components")
+    revisions = List.filled_by(3, i => all.int_at("components.{i}.revision"))
+    expect revisions[2] < revisions[0] < revisions[1]
+    (db, gateway) = (listed("db", revisions[0]), listed("gateway", revisions[1]))
+    link = listed("link.eu", revisions[2])
+    expect all.json_at("components") == list_of([db, gateway, link])
 
     first = anonymous().get("/components?limit=2")
     expect first.json_at("components") == list_of([db, gateway])
@@ -145,7 +166,9 @@ test "a list of more than 1,000 components goes on in a second page" {
     first = anonymous().get("/components")
     expect first.int_at("components.size") == 1_000
     rest = anonymous().get("/components?from={first.text_at("next")}")
-    expect rest.json_at("components") == `[{"name":"link-1000","revision":1001}]`
+    revision = rest.int_at("components.0.revision")
+    expect revision > first.int_at("components.999.revision")
+    expect rest.json_at("components") == list_of([listed("link-1000", revision)])
     expect rest.json_at("next") == "null"
     for limit in [0, 1_001] {
       expect anonymous().get("/components?limit={limit}").status() == 400
