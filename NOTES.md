@@ -12,7 +12,7 @@
 1. A timeline covers exactly the time that its component's notices cover, and its pieces never overlap.
 2. Each piece shows the worst impact announced for its time, so an outage is never hidden or made up.
 3. Two pieces that touch never have the same impact.
-4. A notice that the board accepted stays until someone withdraws it, through any deploy or crash.
+4. A notice that the board accepted stays until someone withdraws it, through any deploy or crash. Notices are withdrawn one at a time.
 5. Nobody posts or withdraws a notice without a working key.
 6. An open status page is never left with an old timeline.
 7. When it's told to stop, the board says that it isn't ready before it turns anyone away, and answers everyone in between.

@@ -47,16 +47,16 @@ On SIGTERM, `/readyz` answers 503 at once, and everything else works as usual fo
 ## What's proved
 - **The merge.** For any notices, in any order, the merged pieces are in order, don't overlap and cover exactly the union of the notices. Each has the worst impact of the notices that cover it, and two that touch have different impacts. An outage is shown just when one was announced. Merging never panics.
 - **The timeline route.** Any timeline that it returns is that merge of all of the named component's notices, and no others, as they were stored during the request. So no stored notice is left out, or shown as milder than it is. That it does answer, and its JSON, are only tested.
-- **Posting and withdrawing.** The notice that a post saves is the one that was sent, under the component in its path, and the one that a withdrawal removes is the one in its path. Each of those steps leaves every other notice alone. No other route removes a notice, and no route edits one. That a valid request is carried out, once, and adds nothing else is only tested, and so is its reply.
+- **Posting and withdrawing.** The notice that a post saves is the one that was sent, under the component in its path, and the one that a withdrawal removes is the one in its path. Each of those steps leaves every other notice alone. No route edits a notice, and no change lowers the number of notices by more than one. That a valid request is carried out, once, and that nothing else adds or removes a notice is only tested, and so is the reply.
 - **The list of components.** On a board that started empty, the stored list has just the components that have notices, after every change. Sending it a page at a time is only tested.
 - **Revisions.** Every change to a component's notices raises the number that open pages watch, and gives the component a new revision if it still has notices. No change sets a revision back or gives a component one that it had before. Telling the pages is only tested, and so is what happens after a backup is restored.
 
 All but the first rely on the store doing what its library says. They begin once a request has been parsed, and end before the reply is written or a change reaches the disk.
 
-The compiler also checks the limits in package.stet: only the code for startup, signing in and the admin's routes reads the stored keys and passwords, no change skips its proofs, and no route clears a table or removes a range of its rows.
+The compiler also checks the limits in package.stet: only the code for startup, signing in and the admin's routes reads the stored keys and passwords, no change skips its proofs, and only the startup code may call the store's bulk removals.
 
 ## What's checked as it runs
-Nothing is saved if anyone but a key changed a notice, or if a component would go over its limit. These two aren't proved. A notice always ends after it starts. The proved rules about edits, the list and revisions are checked at each change too.
+Nothing is saved if anyone but a key changed a notice, or if a component would go over its limit. These two aren't proved. A notice always ends after it starts. The proved rules about edits, removals, the list and revisions are checked at each change too.
 
 ## What's only tested
 - The routes' paths, statuses and JSON, and which names and times are accepted. Generated posts, withdrawals, power failures, deploys and restored backups are compared with a plain list of notices.

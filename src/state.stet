@@ -99,6 +99,11 @@ pub State is saved_state.Stored {
     kept_unedited = tx.keeps_rule("a notice is never edited", is_unedited)
     proved require kept_unedited
 
+    // The claims in main.stet cover calls of `remove`. This also covers replacing the whole table.
+    is_one_at_most = notices.size() >= before.notices.size() - 1
+    kept_one_at_most = tx.keeps_rule("notices are removed one at a time", is_one_at_most)
+    proved require kept_one_at_most
+
     // A page is told when the last revision rises, and reads each component whose own has changed.
     is_marked = before.last_revision <= last_revision
       and notices.all_changes(before.notices, ((component, _), _, _) => {

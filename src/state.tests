@@ -40,6 +40,21 @@ test "not even a key edits a notice" {
   expect broken == "a notice is never edited"
 }
 
+test "not even a key removes several notices at once" {
+  is_replaced = each(false, true)
+  broken = broken_by("key:1", (state, tx) => {
+    if is_replaced {
+      state.notices = store.Table()
+      state.revisions = store.Table()
+      state.last_revision = 3
+    } else {
+      for component in ["cache", "gateway"] { _ = state.withdraw(tx, component, "1") }
+    }
+  })
+
+  expect broken == "notices are removed one at a time"
+}
+
 test "a changed component gets a new revision" {
   // The component's own revision and the last one, of which at least one is wrong.
   (revision, last_revision) = each((1, 2), (1, 3), (2, 3), (3, 2), (4, 3))
