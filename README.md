@@ -36,11 +36,13 @@ The last one answers:
 
 | Setting | Default | Meaning |
 |-|-|-|
-| `ADMIN_NAME`, `ADMIN_PASSWORD` | required at the first start | The admin. Start with a new name to replace them |
+| `ADMIN_NAME`, `ADMIN_PASSWORD` | required at the first start | The admin. Start with a new name to replace them, and check that the new one can log in |
 | `HOST`, `PORT`, `DATA` | `127.0.0.1`, `8080`, `data` | Where it listens, and its data folder |
 | `HOSTS`, `STET_BEHIND_PROXY` | unset | The names that it answers to, and `http` or `https` behind a load balancer |
 | `PAGE_ORIGINS` | none | The origins of status pages that call it from a browser, separated by commas |
 | `STET_LINGER` | `20s` | How long it drains. Keep it longer than the load balancer takes to notice |
+
+A page has to open `/events` again whenever it fails. A browser's `EventSource` gives up for good at an error status, such as a load balancer's 502 during a deploy.
 
 On SIGTERM, `/readyz` answers 503 at once, and everything else works as usual for the drain time. The board then stops taking requests, gives running ones up to 9 more seconds, and exits.
 
