@@ -2,7 +2,7 @@
 import json
 import shlex
 import server/scenarios {
-  HostProcess, Reply, TestClient, anonymous, as_user, becomes_true, kill, start_command,
+  HostProcess, Reply, TestClient, anonymous, as_user, becomes_true, kill, power_loss, start_command,
 }
 import ./main
 import ./scenes { ask_for_key, holder_of, list_of, pieces_of, post, window }
@@ -128,4 +128,112 @@ test "going back to a former admin's settings is refused" {
     expect bob.get("/keys").status() == 200
     expect log_in("ann", first_password).status() == 403
   })
+}
+
+// `person` is whom a login takes the name for, or "" if nobody may have it.
+table Name  | setting: Str?           | person: Str {
+  unset     | none                    | ""
+  empty     | some("")                | ""
+  ann       | some("ann")             | "ann"
+  respelled | some(" ANN\n")          | "ann"
+  bob       | some("bob")             | "bob"
+  address   | some("Zoë@example.com") | "zoë@example.com"
+  capitals  | some("ZOË@EXAMPLE.COM") | "zoë@example.com"
+  slashed   | some("ann/bob")         | ""
+}
+
+table Secret | setting: Str?             | is_acceptable: Bool {
+  unset      | none                      | false
+  empty      | some("")                  | false
+  first      | some(first_password)      | true
+  changed    | some(changed_password)    | true
+  padded     | some(" a long password ") | true
+  too_short  | some("7 chars")           | false
+  common     | some("iloveyou")          | false
+  two_lines  | some("a long password\n") | false
+}
+
+data Start { name: Name, secret: Secret, is_after_power_loss: Bool }
+type Starts = List<Start> where it.size <= 12
+
+// Who should have access. Each session says whether it should still work.
+type Access {
+  admin: Text,
+  password: Text,
+  former: List<Text> = [],
+  sessions: List<(TestClient, Bool)>,
+}
+
+// The ticket's words. Returns the setting at fault if the start should be refused.
+fn Access.apply(edit self, start: Start) -> Str? {
+  has_password = start.secret is not :unset | :empty
+  if start.name is :unset | :empty {
+    return if has_password { "ADMIN_NAME" } else { none }
+  }
+
+  if has_password and not start.secret.is_acceptable { return "ADMIN_PASSWORD" }
+
+  person = start.name.person
+  if @former.has(person) { return "ADMIN_NAME" }
+  if not has_password {
+    return if person == @admin { none } else { "ADMIN_PASSWORD" }
+  }
+
+  if person == "" { return "ADMIN_NAME" }
+
+  password = start.secret.setting else panic("it's set")
+  if person == @admin and password == @password { return none }
+  if person != @admin { @former.push(@admin) }
+  @admin = person
+  @password = password
+  for edit session in @sessions { session.1 = false }
+  none
+}
+
+// Tries every name with every password that the board may ever have taken, and every session.
+fn Access.check(edit self) {
+  for person in ["ann", "bob", "zoë@example.com"] {
+    for secret in Secret.all.filter(it => it.is_acceptable) {
+      password = secret.setting else panic("it's set")
+      gets_in = log_in(person, password).status() == 200
+      expect (person, password, gets_in)
+        == (person, password, person == @admin and password == @password)
+    }
+  }
+
+  for (session, works) in @sessions {
+    expect session.get("/keys").status() == if works { 200 } else { 401 }
+  }
+
+  @sessions.push((new_session(@admin, @password), true))
+}
+
+fn check_starts(starts: [Start]) {
+  with_anns_board(ann => {
+    var access = Access { admin: "ann", password: first_password, sessions: [(ann, true)] }
+    for start in starts {
+      if start.is_after_power_loss { power_loss() }
+      (name, password) = (start.name.setting, start.secret.setting)
+      if access.apply(start) is some(blamed) {
+        expect_refusal(name, password, blamed)
+        expect_start(none, none)
+      } else {
+        expect_start(name, password)
+
+        // Whatever the model says, a board that's up takes the settings just as they were written.
+        if name is some(typed) and password is some(given) and given != "" {
+          expect new_session(typed, given).post("/logout", "").status() == 204
+        }
+      }
+
+      access.check()
+    }
+  })
+}
+
+test "after any starts, just the admin and the password that were last accepted have access" (
+  starts: Starts,
+) {
+  set_time_limit(5m)
+  check_starts(starts)
 }
