@@ -12,4 +12,7 @@ limits src/main.stet
   // which main starts, uses these on the library's own tables.
   only src/main may use store.Table.clear, store.Table.remove_range, store.Table.remove_range_by
   // Keys and passwords are kept with the members, so the other routes' modules can't read them.
-  only src/admin, src/main may use saved_state.Database.members, server/api_keys, server/members
+  only src/admin, src/appointment, src/main may use saved_state.Database.members, server/api_keys, server/members
+  // The State has a hash of the admin's password too.
+  only src/appointment may use src/state.State.admin_password_hash
+  only src/appointment may use src/state.State.set_admin_password_hash

@@ -1,7 +1,6 @@
 // The admin, who gives each script a key. Nobody can sign up, and these routes accept no keys, so a
 // caller who's signed in here is the admin.
 import json { Json }
-import settings
 import server/account
 import server/api_keys
 import server/http { Anyone, Created, NoLimit, Reply, Request, Response, SignedIn }
@@ -11,20 +10,6 @@ import ./state { database }
 
 // Keys belong to the team, so that scripts go on working when the admin is replaced.
 const team = "operations"
-
-// Adds the admin whom the settings name, if that name is new. They replace the earlier one, which
-// is the cure for a lost or stolen password.
-pub fn appoint() {
-  members.add_admin_from_env_with("ADMIN_NAME", "ADMIN_PASSWORD", database, (draft, admin) => {
-    for earlier in draft.tx.members.list().items.filter(member => member.id != admin.id) {
-      members.disable(edit draft.tx, earlier.id, members.allowed_by_app(), database)
-    }
-  })
-
-  if database.members().list(limit: 1).items.is_empty() {
-    fail settings.invalid("ADMIN_NAME", "is required the first time, along with ADMIN_PASSWORD")
-  }
-}
 
 pub fn add_routes(edit router: http.Router<Text>) {
   router.write("POST /logout", log_out)

@@ -243,22 +243,6 @@ test "a new admin shuts out the old one, and the keys go on working" {
   })
 }
 
-test "changing only the password does nothing, and an earlier admin's name can't come back" {
-  with_board(() => {
-    kill()
-    start(["ADMIN_PASSWORD=another password"])
-    expect try_login("ann").status() == 200
-    expect anonymous().post("/login", `{"name":"ann","password":"another password"}`).status()
-      == 401
-
-    kill()
-    start(["ADMIN_NAME=bo", "ADMIN_PASSWORD=bo's password"])
-    kill()
-    start(["ADMIN_NAME=ann", "ADMIN_PASSWORD=ann's password"])
-    expect try_login("ann").status() == 403 and try_login("bo").status() == 200
-  })
-}
-
 test "a key and a past notice outlast a year" {
   with_board(() => {
     script = new_script()

@@ -9,6 +9,7 @@ import server/members
 import server/saved_state
 import server/store
 import ./admin
+import ./appointment
 import ./notice { Notice }
 import ./posting
 import ./state { database, State }
@@ -52,8 +53,9 @@ pub fn main() {
 
   // Check the settings first, since opening the data may upgrade it, and that can't be undone.
   http_config.validate(host)
+  wanted_admin = appointment.read_settings()
   with saved_state.Store = database.open() {
-    admin.appoint()
+    appointment.appoint(wanted_admin)
     cores.each(config.core_count(port), _ => {
       http.serve(
         host,

@@ -13,11 +13,20 @@ pub type State {
   // The revision in which each component last changed, for those that have notices.
   pub readonly revisions: store.Table<Text, Int> = store.Table(),
   pub readonly last_revision: Int = 0,  // Open pages watch this.
+
+  // server/members checks a password only during a request, so startup compares ADMIN_PASSWORD with
+  // this second hash. Whatever sets the admin's password has to set this in the same change. It's
+  // none in data from before it was kept.
+  admin_hash: Text? = none,
 }
 
 pub State is store.Tables
 
 pub const database = saved_state.Database<State>.new()
+
+// package.stet limits who may call these two.
+pub fn State.admin_password_hash(self) -> Text? { @admin_hash }
+pub fn State.set_admin_password_hash(edit self, hash: Str) { @admin_hash = hash }
 
 pub fn State.notices_of(self, component: Str) -> List<Notice> {
   // None of the component's notices is left out, and nothing else is let in.
@@ -88,7 +97,7 @@ pub State is saved_state.Stored {
   // This runs after every change, whichever route made it. If a rule is broken, nothing is saved.
   fn rules(before: State, after: State, edit tx: Tx) {
     // A new table won't compile until it's listed here.
-    State { notices, revisions, last_revision } = after
+    State { notices, revisions, last_revision, admin_hash: _ } = after
 
     by_a_key =
       tx.user_id.starts_with("key:") or notices.all_changes(before.notices, (_, _, _) => false)
