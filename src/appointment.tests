@@ -2,10 +2,14 @@
 import json
 import shlex
 import server/scenarios {
-  HostProcess, Reply, TestClient, anonymous, as_user, becomes_true, kill, power_loss, start_command,
+  HostProcess, Reply, TestClient, anonymous, as_user, becomes_true, count_writes_containing, kill,
+  power_loss, run_command, start_command,
 }
+import server/members
+import server/saved_state
 import ./main
 import ./scenes { ask_for_key, holder_of, list_of, pieces_of, post, window }
+import ./state { database }
 
 with scenarios
 
@@ -154,6 +158,8 @@ table Secret | setting: Str?             | is_acceptable: Bool {
 }
 
 data Start { name: Name, secret: Secret, is_after_power_loss: Bool }
+
+// Each leaves a session, and a member's 21st would end their oldest.
 type Starts = List<Start> where it.size <= 12
 
 // Who should have access. Each session says whether it should still work.
@@ -195,17 +201,17 @@ fn Access.check(edit self) {
   for person in ["ann", "bob", "zoë@example.com"] {
     for secret in Secret.all.filter(it => it.is_acceptable) {
       password = secret.setting else panic("it's set")
-      gets_in = log_in(person, password).status() == 200
+      reply = log_in(person, password)
+      gets_in = reply.status() == 200
       expect (person, password, gets_in)
         == (person, password, person == @admin and password == @password)
+      if gets_in { @sessions.push((as_user("admin").with_login(reply), true)) }
     }
   }
 
   for (session, works) in @sessions {
     expect session.get("/keys").status() == if works { 200 } else { 401 }
   }
-
-  @sessions.push((new_session(@admin, @password), true))
 }
 
 fn check_starts(starts: [Start]) {
@@ -236,4 +242,68 @@ test "after any starts, just the admin and the password that were last accepted 
 ) {
   set_time_limit(5m)
   check_starts(starts)
+}
+
+// This runs many times, with a crash, a power loss or a disk fault at each write and sync in turn.
+test "whatever fails during a start, the new settings take effect in full or not at all" {
+  set_time_limit(5m)
+  name = each("ann", "bob")
+  with_anns_board(ann => {
+    kill()
+    has_started = simulate(() => has_listened(launch(name, changed_password)))
+    power_loss()
+    expect_start(none, none)
+
+    is_new = log_in(name, changed_password).status() == 200
+    if has_started { expect is_new }
+    expect (log_in("ann", first_password).status() == 200) == not is_new
+    expect ann.get("/keys").status() == if is_new { 401 } else { 200 }
+
+    expect_start(name, changed_password)
+    expect log_in(name, changed_password).status() == 200
+    expect log_in("ann", first_password).status() != 200 and ann.get("/keys").status() == 401
+  })
+}
+
+test "the admin's password isn't saved or logged" {
+  with_anns_board(_ => {
+    for name in ["ann", "bob"] {
+      board = launch(name, changed_password)
+      expect has_listened(board) and not board.stderr().contains(changed_password)
+    }
+
+    expect count_writes_containing("bob") > 0 and count_writes_containing(changed_password) == 0
+  })
+}
+
+// Adds ann as earlier releases did, which left no hash in the State.
+fn earlier_release(_program: Str) -> u8 {
+  {
+    with saved_state.Store = database.open() {
+      members.add_admin_from_env("ADMIN_NAME", "ADMIN_PASSWORD", database)
+      database.close()
+    }
+  } catch _ {
+    return 1
+  }
+
+  0
+}
+
+test "on an earlier release's data, just the first start with a password ends the sessions" {
+  password = each(first_password, changed_password)
+  scenarios.run(main.main, autostart: false, other_programs: earlier_release, () => {
+    settings = "ADMIN_NAME=ann ADMIN_PASSWORD={shlex.quote(first_password)}"
+    expect run_command(settings, program: "earlier").exit_code == 0
+    expect_start(none, none)
+    before = new_session("ann", first_password)
+
+    expect_start("ann", password)
+    expect before.get("/keys").status() == 401
+    expect (log_in("ann", first_password).status() == 200) == (password == first_password)
+    after = new_session("ann", password)
+
+    expect_start("ann", password)
+    expect after.get("/keys").status() == 200
+  })
 }
