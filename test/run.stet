@@ -1,5 +1,5 @@
 // Runs the built board, for what a simulation can't show: the largest timeline within the limits on
-// a request, a real disk, and a real signal.
+// a request, a real disk, real password hashes, and a real signal.
 import exec
 import json { Json }
 import settings
@@ -12,16 +12,18 @@ data Window is Json { start: Moment, end: Moment, impact: Text }
 data Timeline is Json { pieces: List<Window> }
 data NoticeList is Json { notices: List<Window> }
 
+const first_password: Setting = "a long password"
+const changed_password: Setting = "a changed long phrase"
 const most_notices = 10_000
 const last_minute = 2 * most_notices - 1
 
-fn start_board() -> exec.Child {
+fn start_board(password: Setting) -> exec.Child {
   program = settings.program("PROGRAM") else panic("PROGRAM isn't set")
   options = exec.Start {
     output: :pipe,
     settings: [
       exec.EnvVar { name: "ADMIN_NAME", value: "ann" },
-      exec.EnvVar { name: "ADMIN_PASSWORD", value: "a long password" },
+      exec.EnvVar { name: "ADMIN_PASSWORD", value: password },
       exec.EnvVar { name: "STET_LINGER", value: "5s" },
     ],
     overrides: exec.any_environment(),
@@ -32,13 +34,13 @@ fn start_board() -> exec.Child {
   board
 }
 
-fn new_script(url: Url) -> web.Client {
-  var api = web.Client { site: web.site(url), timeout: 60s }
-  token = api.post_json<Session>("/login", `{"name":"ann","password":"a long password"}`).token
-  api.auth = web.bearer_from_secret(copy token, url)
-  key = api.post_json<Key>("/keys", `{"label":"test"}`).key
-  api.auth = web.bearer_from_secret(copy key, url)
-  api
+fn bearer_of(token: Str, url: Url) -> web.Client {
+  web.Client { site: web.site(url), timeout: 60s, auth: web.bearer_from_secret(token, url) }
+}
+
+fn log_in(reader: web.Client, password: Str) -> Session {
+  login = json.object().put("name", "ann").put("password", password).finish()
+  reader.post_json<Session>("/login", login)
 }
 
 fn window(from_minute: Int, to_minute: Int, impact: Str) -> Window {
@@ -106,12 +108,20 @@ fn check_drain(board: exec.Child, reader: web.Client) {
 
 fn main() {
   url = settings.url("URL") else panic("URL isn't set")
-  var board = start_board()
-  (script, reader) = (new_script(url), web.Client { site: web.site(url), timeout: 60s })
+  var board = start_board(first_password)
+  reader = web.Client { site: web.site(url), timeout: 60s }
+  admin = bearer_of(log_in(reader, first_password).token, url)
+  script = bearer_of(admin.post_json<Key>("/keys", `{"label":"test"}`).key, url)
   fill(script)
 
   _ = exec.stop(board, :kill, 0s)
-  board = start_board()
+  board = start_board(first_password)
+  if status_of(admin, "/keys") != 200 { panic("a restart ended the admin's session") }
+
+  _ = exec.stop(board, :kill, 0s)
+  board = start_board(changed_password)
+  if status_of(admin, "/keys") != 401 { panic("a session outlasted its password") }
+  _ = log_in(reader, changed_password)
   if script.get_json<NoticeList>("/components/db/notices").notices.size != most_notices {
     panic("a notice is lost")
   }
