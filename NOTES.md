@@ -1,15 +1,8 @@
 # Notes
 
 ## Open questions
-- **Which impacts lie between none and outage?** The board has `none`, `degraded`, `partial_outage` and `outage`, in that order.
-- **How long does the load balancer need?** The board goes on answering for 20 seconds after the signal. An operator who sets `STET_LINGER` to 0 gives up rule 7, and so does a supervisor that kills the board before the drain ends, as Docker does after 10 seconds by default.
-- **Which signals count as termination?** SIGTERM and SIGINT start the drain. SIGHUP, or a second Ctrl-C, ends the board at once, even during the drain. The board could ignore SIGHUP instead, but would then outlive the terminal that started it.
-- **Must a deploy have no gap?** Only one process can have the data open, so the replacement starts after the old board exits, and nobody answers in between. The load balancer also has no ready board for the 20 seconds before that. On one machine, starting both boards with `STET_TAKE_OVER=HOST:PORT` hands the port over with no gap, but that turns the drain off, and so gives up rule 7.
-- **Who may read and who may post?** Anyone may read a timeline. Posting takes a key, and any key may post or withdraw any component's notices.
-- **Should past notices expire?** They don't. A timeline includes them until they're withdrawn, and they count toward a component's 10,000. Once it has that many, even a new outage is refused.
-- **Should the number of components be limited?** It isn't. A script that makes up names can fill the board's memory, and every post then gets 507 until notices are withdrawn.
-- **Should the board refuse to start if it can't appoint a new admin?** If the new password is missing, short or common, or the name was used before, it logs a warning and goes on serving. The old admin's password and sessions then still work.
-- **Should replacing the admin revoke the keys?** It doesn't, so that scripts go on working. After a stolen password, the new admin has to look through `GET /keys` for any that the thief made.
+- **May sessions end at a later start than the first on an earlier release's data?** The board can't tell whether `ADMIN_PASSWORD` is that data's password, so it ends them once, at the first start that gives one. Starts with no password before that end none.
+- **Does a start that can't open its port count as refused?** It doesn't. The board has applied good admin settings by then, so the old password stays shut out.
 
 ## Rules that must always hold
 1. A timeline covers exactly the time that its component's notices cover, and its pieces never overlap.
@@ -22,6 +15,9 @@
 8. A notice is never edited. To change one, post the new one and withdraw the old.
 9. The list of components has every component that has notices, and no other.
 10. However many status pages are open, every route but `/events` still answers.
+11. If the board starts with a name and a password in its settings, those log in, and no other admin or password does.
+12. No session that began under another admin or another password still works.
+13. A start that's refused changes nobody's access, and loses no notice.
 
 ## Other rules
 - A notice or a piece includes its start and not its end, so an empty one is refused.
@@ -29,12 +25,19 @@
 - A notice with impact `none` is a piece of the timeline. Time that no notice covers isn't.
 - A component exists once it has a notice. Until then its timeline is empty, and not a 404.
 - A component's name is 1 to 100 of a-z, 0-9, `-`, `_` and `.`, and starts with a letter or a digit. Any other gets 400 when posting, and 404 elsewhere.
-- A component may have 10,000 notices, and the team 1,000 keys. One more gets 409.
+- Any key may post or withdraw any component's notices.
+- Past notices don't expire. A timeline includes them until they're withdrawn.
+- A component may have 10,000 notices, past ones included, and the team 1,000 keys. One more gets 409, even if it's an outage.
+- Components aren't limited. If they fill the board's memory, every post gets 507 until notices are withdrawn.
 - `/events` may send one event for several changes, or one for a notice that left its timeline as it was.
 - Revisions aren't consecutive, and can go back when a backup is restored. Those given out after a restore are still new, as long as the machine's clock hasn't been set back.
 - An `Idempotency-Key` lasts a day, and belongs to the API key that sent it, so a retry with another API key posts the notice again. A repeat gets the first reply even if its notice has since been withdrawn.
 - One address may have 100 event streams open. The whole board has room for 3 for each MiB of its memory limit, or about a third of its limit on open files if that's fewer. Past that, a new stream waits up to 30 seconds and gets 503, or replaces one from the address that has the most. They all end when the drain does.
 - After five wrong passwords in a row from one address, its logins get 429 until the time in `Retry-After`, even with the right password.
-- There's one admin, whose session can't post notices. Ten minutes after logging in, they have to send `password` to make a key.
+- There's one admin, whose session can't post notices. Ten minutes after logging in, they have to send `password` to make a key. They may have 20 sessions, and one more ends the least recently used.
 - A request whose key is revoked while its body is still arriving gets 503, and its retry gets 401.
-- Keys don't expire, and outlast the admin who made them. A name that was ever the admin's can't be used again, and changing only `ADMIN_PASSWORD` does nothing.
+- Keys don't expire.
+- An admin's name is 1 to 64 bytes, with no slash or invisible character. Case and the spaces around it don't count, in `ADMIN_NAME` as at login.
+- `ADMIN_PASSWORD` is taken as it's written, spaces included. It's 8 characters to 4,096 bytes, and isn't very common, blank or a hash. It has no control character, so a final line break is refused.
+- A former admin's login with their last password gets 403, where any other wrong login gets 401.
+- A start with `ADMIN_PASSWORD` needs 7 MiB free once the data is loaded. A full board with a very low memory limit, such as 64 MB, may not have that, and then exits and says to raise `STET_MEMORY`.

@@ -27,7 +27,7 @@ The last one answers:
 | `GET /components` | anyone | Lists the components that have notices, each with its `name` and `revision`. If `next` isn't null, pass it as `?from=` for more |
 | `GET /components/NAME/timeline` | anyone | The merged timeline |
 | `GET /events` | anyone | Server-sent events named `changed`, at once and after each change. A page then lists the components, and reads the timelines whose revision differs from the one that it has |
-| `POST /components/NAME/notices` | key | Posts a notice. Its impact is `none`, `degraded`, `partial_outage` or `outage`. Send an `Idempotency-Key` header to make a retry safe |
+| `POST /components/NAME/notices` | key | Posts a notice. Its impact is `none`, `degraded`, `partial_outage` or `outage`, from mildest to worst. Send an `Idempotency-Key` header to make a retry safe |
 | `GET /components/NAME/notices` | key | Lists the notices with their ids |
 | `DELETE /components/NAME/notices/ID` | key | Withdraws a notice |
 | `POST /login`, `POST /logout` | admin | Starts or ends a session |
@@ -36,7 +36,7 @@ The last one answers:
 
 | Setting | Default | Meaning |
 |-|-|-|
-| `ADMIN_NAME`, `ADMIN_PASSWORD` | required at the first start | The admin. Start with a new name to replace them, and check that the new one can log in |
+| `ADMIN_NAME`, `ADMIN_PASSWORD` | required at the first start | The admin. See [Changing the admin](#changing-the-admin) |
 | `HOST`, `PORT`, `DATA` | `127.0.0.1`, `8080`, `data` | Where it listens, and its data folder |
 | `HOSTS`, `STET_BEHIND_PROXY` | unset | The names that it answers to, and `http` or `https` behind a load balancer |
 | `PAGE_ORIGINS` | none | The origins of status pages that call it from a browser, separated by commas |
@@ -44,7 +44,29 @@ The last one answers:
 
 A page has to open `/events` again whenever it fails. A browser's `EventSource` gives up for good at an error status, such as a load balancer's 502 during a deploy.
 
-On SIGTERM, `/readyz` answers 503 at once, and everything else works as usual for the drain time. The board then stops taking requests, gives running ones up to 9 more seconds, and exits.
+## Stopping and deploying
+On SIGTERM or SIGINT (Ctrl-C), `/readyz` answers 503 at once, and everything else works as usual for the drain time. The board then stops taking requests, gives running ones up to 9 more seconds, and exits. SIGHUP or a second Ctrl-C ends it at once, even during the drain. Have your supervisor wait 30 seconds before it kills the board, where Docker by default waits 10.
+
+A deploy has a gap. Only one process can have the data open, so the new board starts after the old one exits, and nobody answers in between. The load balancer also has no ready board during the drain before that. Don't close the gap with `STET_TAKE_OVER` or `STET_LINGER=0`, since both turn the drain off.
+
+Once the board has started with `ADMIN_PASSWORD`, its data has a field, `admin_hash`, that earlier releases don't know. They refuse to start on it, and their log says how to drop the field, which loses nothing else. On data from those releases, the first start with `ADMIN_PASSWORD` ends the admin's sessions, even if the password is the same.
+
+## Changing the admin
+The board does what its settings say as it starts, or refuses to start. An empty setting counts as unset.
+
+| `ADMIN_NAME` | `ADMIN_PASSWORD` | What happens |
+|-|-|-|
+| A new name | Acceptable | It replaces the admin, whose password and sessions stop working |
+| The admin's | Different and acceptable | Their password changes, and all of their sessions end |
+| The admin's | Their current one, or unset | Nothing changes |
+| Unset | Unset | Nothing changes, once there's an admin |
+
+Anything else is refused: a password that's under 8 characters or too common, a new name with no password, a password with no name, or a former admin's name. So when you roll a deploy back, keep the new admin settings. A board that refuses exits with status 2 before it listens, says which setting to mend, and changes nothing.
+
+**If the admin's password leaks:**
+1. Restart with a new `ADMIN_PASSWORD`, along with the admin's name or a new one. Replace the old password wherever your settings are kept, since starting with it under the current name would bring it back. Restoring a backup brings back the admin and the keys of its time too, so start it with the new settings.
+2. Log in and look through `GET /keys`. Keys outlast a change of admin or of password, so any that the thief made still work. Revoke each one that you don't recognize with `DELETE /keys/ID`.
+3. Look through the notices, since a key can post or withdraw any of them.
 
 ## What's proved
 - **The merge.** For any notices, in any order, the merged pieces are in order, don't overlap and cover exactly the union of the notices. Each has the worst impact of the notices that cover it, and two that touch have different impacts. An outage is shown just when one was announced. Merging never panics.
@@ -65,7 +87,8 @@ Nothing is saved if anyone but a key changed a notice, or if a component would g
 - Readiness fails before the first request is refused, and requests in between are answered.
 - An accepted notice or withdrawal survives crashes, power failures and disk faults, and a retry doesn't post a notice twice.
 - Each route is open to just the callers in the table above. A missing, forged or revoked key is refused, even if it's revoked while its request is arriving.
+- After any run of starts, only the admin and the password that were last accepted log in, and only their sessions work. A refused start changes no access and loses no notice, and one that's cut short by a crash or a disk fault takes effect in full or not at all. The password is never saved or logged.
 - A key is never saved or logged, and no reply to a reader or a script gives away that another key was made, or its label. How long a reply takes isn't compared.
 - Open pages end up with the latest timelines. When they fill the board's room for streams, every other route still answers.
 - The limits on keys, event streams and the component list's pages, at and just past each.
-- The built program handles a component with the most notices that it may have, through a race for the last place, a kill and a drain.
+- The built program handles a component with the most notices that it may have, through a race for the last place, a kill, a change of password and a drain.
