@@ -244,6 +244,12 @@ test "after any starts, just the admin and the password that were last accepted 
   check_starts(starts)
 }
 
+test "each start is compared with the latest password, and not with an earlier one" {
+  name: Name = each(:respelled, :address)
+  secrets: List<Secret> = [:changed, :changed, :first, :first, :padded]
+  check_starts(secrets.map(secret => Start { name, secret, is_after_power_loss: true }))
+}
+
 // This runs many times, with a crash, a power loss or a disk fault at each write and sync in turn.
 test "whatever fails during a start, the new settings take effect in full or not at all" {
   set_time_limit(5m)
