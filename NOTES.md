@@ -27,7 +27,7 @@ None.
 - A component exists once it has a notice. Until then its timeline is empty, and not a 404.
 - A component's or a job's name is 1 to 100 of a-z, 0-9, `-`, `_` and `.`, and starts with a letter or a digit. Any other gets 400 when posting a notice or putting a job, and 404 elsewhere.
 - Any key may post or withdraw any component's notices, and use any job.
-- A job's title is 1 to 200 code points, and is kept as it was sent. It isn't all white space, as Unicode defines that, and has no control character (U+0000 to U+001F, or U+007F to U+009F).
+- A job's title is 1 to 200 code points, and is kept as it was sent. It isn't just Unicode's white space and zero-width spaces, and has no control character (U+0000 to U+001F, or U+007F to U+009F).
 - A job has 1 to 200 windows, which may overlap, repeat or share a component. A 400 counts them from 0, as in `windows[1].end`.
 - When a job is replaced, a window with the same component, instants and impact keeps its notice, with its id and its place in the component's list. Of identical windows, the earliest keep theirs. The job's other notices are withdrawn, and the new ones are posted in the order sent.
 - Withdrawing a job's notice by itself gets 409, naming the job.

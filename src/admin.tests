@@ -67,6 +67,8 @@ table caller_of(route: Str) -> Caller? {
   "POST /components/:component/notices"       => :script
   "GET /components/:component/notices"        => :script
   "DELETE /components/:component/notices/:id" => :script
+  "PUT /jobs/:name"                           => :script
+  "GET /jobs/:name"                           => :script
   "POST /keys"                                => :admin
   "GET /keys"                                 => :admin
   "DELETE /keys/:id"                          => :admin

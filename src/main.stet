@@ -9,6 +9,7 @@ import server/members
 import server/saved_state
 import server/store
 import ./admin
+import ./announcing
 import ./appointment
 import ./notice { Notice }
 import ./posting
@@ -20,15 +21,17 @@ import ./status
 // time to finish within the 30 s that supervisors often allow. STET_LINGER overrides this.
 const drain_time = 20s
 
-// Only these two routes post and withdraw, and their own claims say which notice it is.
-claim never uses State.post except [posting.post]
-claim never uses State.withdraw except [posting.withdraw]
+// Only these routes post and withdraw, and their own claims say which notices.
+claim never uses State.post except [posting.post, State.put_job]
+claim never uses State.withdraw except [posting.withdraw, State.put_job]
+claim never uses State.put_job except [announcing.put]
 
 // An accepted notice stays until it's withdrawn, so no other code removes one.
 claim before store.Table<(Text, Text), Notice>.remove(_, _) inside State.withdraw { true }
 
 fn add_routes(edit router: http.Router<Text>) {
   admin.add_routes(edit router)
+  announcing.add_routes(edit router)
   posting.add_routes(edit router)
   status.add_routes(edit router)
   router.health("/readyz", () => true)  // This answers 503 from the signal on.

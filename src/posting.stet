@@ -17,23 +17,38 @@ pub fn add_routes(edit router: http.Router<Text>) {
 
 // Unlike a Moment, a Timestamp is always in the years 0 to 9999, so it can be sent back as RFC
 // 3339.
-data NewNotice is Json { start: Timestamp, end: Timestamp, impact: Impact }
+pub data NewNotice is Json { start: Timestamp, end: Timestamp, impact: Impact }
 
-fn NewNotice.checked(self) -> Notice {
+pub fn NewNotice.checked(self, end_field: Str) -> Notice {
   claim fails == (@end.moment() <= @start.moment())
 
   (start, end) = (@start.moment(), @end.moment())
   if end <= start {
-    fail error.with_field(error.bad_request("must be after the start"), "end")
+    fail error.with_field(error.bad_request("must be after the start"), end_field)
   }
 
   Notice { start, end, impact: @impact }
 }
 
-data PostedNotice is Json { id: Text, start: Moment, end: Moment, impact: Impact }
+pub fn checked_name(field: Str, name: Str) -> ComponentName {
+  error.check_field(
+    field,
+    ComponentName.of(name),
+    "must be 1 to 100 of a-z, 0-9, '-', '_' and '.', starting with a letter or a digit",
+  )
+}
 
-fn PostedNotice.new(id: Str, notice: Notice) -> PostedNotice {
-  PostedNotice { id, start: notice.start, end: notice.end, impact: notice.impact }
+// A 409 like the server's others, which also names the job or the component that's in the way. An
+// error.Error can't do that, since its message is logged.
+pub fn conflict(field: Str, name: Str, message: Str) -> Response {
+  body = json.object().put("error", "conflict").put("message", message).put(field, name)
+  http.json(409, body.finish())
+}
+
+data PostedNotice is Json { id: Text, start: Moment, end: Moment, impact: Impact, job: Text? }
+
+fn PostedNotice.new(id: Str, notice: Notice, take job: Text? = none) -> PostedNotice {
+  PostedNotice { id, start: notice.start, end: notice.end, impact: notice.impact, job }
 }
 
 // The first notice for a component creates it, so a bad name gets a 400 that says why, not a 404.
@@ -46,13 +61,8 @@ fn post(script: SignedIn<Text>, request: Request, component: Str, new: NewNotice
       and saved.impact == new.impact
   }
 
-  name = error.check_field(
-    "component",
-    ComponentName.of(component),
-    "must be 1 to 100 of a-z, 0-9, '-', '_' and '.', starting with a letter or a digit",
-  )
-
-  notice = new.checked()
+  name = checked_name("component", component)
+  notice = new.checked("end")
   database.write(request, script, (state, tx) => {
     id = state.post(edit tx, name, notice)
     Created(PostedNotice(id, notice)).respond()
@@ -64,8 +74,12 @@ data NoticeList is Json { notices: List<PostedNotice> }
 // In the order that they were posted. The limit on a component's notices keeps this to one reply.
 fn list(_: SignedIn<Text>, request: Request, component: ComponentName) -> NoticeList {
   database.read(request, state => {
-    rows = state.notices.all().under(component)
-    NoticeList { notices: rows.map(row => PostedNotice(row.key().1, row.value())) }
+    notices = state.notices.all().under(component).map(row => {
+      key = row.key()
+      PostedNotice(key.1, row.value(), state.job_of.get(key))
+    })
+
+    NoticeList { notices }
   })
 }
 
@@ -79,6 +93,10 @@ fn withdraw(
   claim before State.withdraw(_, _, from, withdrawn) { from == component and withdrawn == id }
 
   database.write(request, script, (state, tx) => {
+    if state.job_of.get((component, id)) is some(job) {
+      return conflict("job", job, "This notice belongs to the job {job}. Change or cancel the job.")
+    }
+
     if not state.withdraw(tx, component, id) { fail error.not_found() }
     http.empty(204)
   })

@@ -45,6 +45,28 @@ pub fn pieces_of(component: Str) -> Text {
 
 pub fn list_of(windows: [Text]) -> Text { "[{windows.join(",")}]" }
 
+// The JSON of a job's window.
+pub fn window_on(component: Str, from: Int, to: Int, impact: Str) -> Text {
+  "\{\"component\":{json.quote(component)},{window(from, to, impact)[1..]}"
+}
+
+pub fn job_body(title: Str, windows: [Text]) -> Text {
+  "\{\"title\":{json.quote(title)},\"windows\":{list_of(windows)}}"
+}
+
+pub fn put_job(script: TestClient, name: Str, title: Str, windows: [Text]) -> Reply {
+  script.put("/jobs/{name}", job_body(title, windows))
+}
+
+// The ids in a list of windows or notices.
+pub fn ids_in(reply: Reply, list: Str) -> List<Text> {
+  List.filled_by(reply.int_at("{list}.size"), i => reply.text_at("{list}.{i}.id"))
+}
+
+pub fn notice_ids(script: TestClient, component: Str) -> List<Text> {
+  ids_in(script.get("/components/{component}/notices"), "notices")
+}
+
 // A copy of the files on the board's disk.
 pub type Backup { files: Map<Text, List<u8>> }
 
@@ -63,6 +85,12 @@ pub fn Backup.restore(self) {
 
 data Listed { name: Text, revision: Int }
 data Listing is json.Json { components: List<Listed> }
+
+// Each component that's listed, with its revision.
+pub fn revisions() -> Map<Text, Int> {
+  listing = json.decode<Listing>(anonymous().get("/components").body)
+  Map.of(listing.components, listed => (listed.name, listed.revision))
+}
 
 // A status page, which reads the board only when it's told to, and only the timelines that changed.
 pub type Page { pub events: OpenStream, pub timelines: Map<Text, (Int, Text)> = Map() }

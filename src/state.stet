@@ -2,6 +2,7 @@
 // synced to a log on disk before its response is sent.
 import server/saved_state { Tx }
 import server/store
+import ./job { Job, PostedWindow, Window }
 import ./notice { ComponentName, Notice }
 
 // For each component. This limits the work that one request for a timeline can cause.
@@ -9,6 +10,12 @@ const max_notices = 10_000
 
 pub type State {
   pub readonly notices: store.Table<(Text, Text), Notice> = store.Table(),  // by component and id
+
+  pub readonly jobs: store.Table<Text, Job> = store.Table(),  // by name
+
+  // The name of the job that a notice belongs to, under the notice's key. One that was posted alone
+  // has no row here.
+  pub readonly job_of: store.Table<(Text, Text), Text> = store.Table(),
 
   // The revision in which each component last changed, for those that have notices.
   pub readonly revisions: store.Table<Text, Int> = store.Table(),
@@ -65,6 +72,39 @@ pub fn State.withdraw(edit self, tx: Tx, component: ComponentName, id: Str) -> B
   true
 }
 
+// Announces a job, in place of any that has this name, and returns it as it's saved.
+pub fn State.put_job(edit self, edit tx: Tx, name: Str, title: Str, windows: [Window]) -> Job {
+  earlier = @jobs.get(name)
+  var unmatched: List<PostedWindow> = earlier?.windows else []
+  var posted = List<PostedWindow>()
+  for window in windows {
+    // Identical windows stay in the order that they were posted, so this finds the earliest.
+    if unmatched.find_where(it => it.is_for(window)) is some(at) {
+      posted.push(unmatched.remove(at))
+    } else {
+      posted.push(@post_window(edit tx, name, window))
+    }
+  }
+
+  @withdraw_windows(tx, unmatched)
+  saved = Job { title, windows: posted }
+  @jobs.put(name, saved)
+  saved
+}
+
+fn State.post_window(edit self, edit tx: Tx, name: Str, window: Window) -> PostedWindow {
+  id = @post(edit tx, window.component, window.notice)
+  @job_of.insert((window.component, id), name)
+  PostedWindow { id, component: window.component, notice: window.notice }
+}
+
+fn State.withdraw_windows(edit self, tx: Tx, windows: [PostedWindow]) {
+  for window in windows {
+    if not @withdraw(tx, window.component, window.id) { panic("a job's window has a notice") }
+    @job_of.remove(window.key())
+  }
+}
+
 // Revisions keep up with the clock, since a plain count would give out the same ones again after a
 // backup is restored. In microseconds, they fit JavaScript's numbers until the year 2255.
 fn State.mark_changed(edit self, component: Str, now: Moment) {
@@ -97,11 +137,14 @@ pub State is saved_state.Stored {
   // This runs after every change, whichever route made it. If a rule is broken, nothing is saved.
   fn rules(before: State, after: State, edit tx: Tx) {
     // A new table won't compile until it's listed here.
-    State { notices, revisions, last_revision, admin_hash: _ } = after
+    State { notices, jobs, job_of, revisions, last_revision, admin_hash: _ } = after
 
     by_a_key =
       tx.user_id.starts_with("key:") or notices.all_changes(before.notices, (_, _, _) => false)
     tx.guard_rule("only a key changes notices", by_a_key)
+
+    jobs_changed = not jobs.all_changes(before.jobs, (_, _, _) => false)
+    tx.guard_rule("only a key changes jobs", tx.user_id.starts_with("key:") or not jobs_changed)
 
     is_unedited =
       notices.all_changes(before.notices, (_, was, saved) => was is none or saved is none)
@@ -110,8 +153,18 @@ pub State is saved_state.Stored {
 
     // The claims in main.stet cover calls of `remove`. This also covers replacing the whole table.
     is_one_at_most = notices.size() >= before.notices.size() - 1
-    kept_one_at_most = tx.keeps_rule("notices are removed one at a time", is_one_at_most)
+    kept_one_at_most =
+      tx.keeps_rule("notices are removed one at a time", is_one_at_most or jobs_changed)
     proved require kept_one_at_most
+
+    // This limits the exception above to the notices of one job.
+    is_own = jobs.all_changes(before.jobs, (name, _, _) => {
+      notices.all_changes(before.notices, (key, was, _) => {
+        (if was is none { job_of.get(key) } else { before.job_of.get(key) }) == some(name)
+      })
+    })
+
+    tx.guard_rule("a job changes no notices but its own", is_own)
 
     // A page is told when the last revision rises, and reads each component whose own has changed.
     is_marked = before.last_revision <= last_revision

@@ -136,3 +136,47 @@ test "each component has at most 10,000 notices" {
   expect at_limit is none
   expect over_limit == "This component has too many notices. Withdraw some old ones."
 }
+
+// Puts a job with one window for each of these components.
+fn put(edit state: State, edit tx: Tx, name: Str, components: [ComponentName]) {
+  windows = components.map(component => Window { component, notice: outage })
+  _ = state.put_job(edit tx, name, "Upgrade", windows)
+}
+
+// Like `broken_by`, on a board that also has the jobs "a" and "b", each with two windows for "db".
+fn broken_with_jobs(user_id: Str, make_edit: fn(edit State, edit Tx)) -> Text? {
+  var before = State {}, tx = saved_state.fake_tx(user_id, Moment.epoch())
+  before.notices.insert(("cache", "1"), outage)
+  before.mark_changed("cache", tx.now)
+  for name in ["a", "b"] { put(edit before, edit tx, name, ["db", "db"]) }
+
+  var after = copy before
+  make_edit(edit after, edit tx)
+  saved_state.run_rules(before, after, edit tx)
+  tx.broken_rule.map(name => "{name}")
+}
+
+test "only a key changes a job, even if its notices stay as they are" {
+  user_id = each("key:1", "", "admin")
+  broken = broken_with_jobs(user_id, (state, _) => {
+    _ = state.jobs.update("a", job => job.windows.reverse())
+  })
+
+  expect broken == if user_id == "key:1" { none } else { some("only a key changes jobs") }
+}
+
+test "a job may withdraw several notices of its own, but touch no others" {
+  other = each(0..5)
+  broken = broken_with_jobs("key:1", (state, tx) => {
+    put(edit state, edit tx, "a", ["gateway"])
+    match other {
+      1 => _ = state.withdraw(tx, "cache", "1")
+      2 => _ = state.post(edit tx, "cache", outage)
+      3 => put(edit state, edit tx, "b", ["db"])
+      4 => put(edit state, edit tx, "c", ["db"])
+      else => {}
+    }
+  })
+
+  expect broken == if other == 0 { none } else { some("a job changes no notices but its own") }
+}

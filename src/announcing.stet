@@ -1,0 +1,69 @@
+// The routes that scripts call to announce a whole job at once, each with a key from the admin.
+import error
+import json { Json }
+import time { Timestamp }
+import server/http { Request, Response, SignedIn }
+import server/verbs { Verbs }
+import ./job { Job, JobName, Window }
+import ./notice { Impact, Notice }
+import ./posting
+import ./state { database }
+
+pub fn add_routes(edit router: http.Router<Text>) {
+  router.with(http.Options { caller_kinds: ["team_key"], logged_params: ["name"] }, group => {
+    // The largest job can take 300 KB, depending on how its JSON is indented and escaped.
+    group.with(http.Options { max_body: 1 << 20 }, large => large.write("PUT /jobs/:name", put))
+    group.read("GET /jobs/:name", show)
+  })
+}
+
+type Title = Text
+  where is_title(it), "must be 1 to 200 code points, not blank, with no control character"
+
+fn is_title(title: Str) -> Bool {
+  title.char_count() <= 200
+    and not title.is_blank()
+    and not title.chars.any(c => c is '\u{0}'..='\u{1f}' | '\u{7f}'..='\u{9f}')
+}
+
+data NewWindow { component: Text, start: Timestamp, end: Timestamp, impact: Impact }
+type NewWindows = List<NewWindow> where 1 <= it.size <= 200, "must have 1 to 200 windows"
+data NewJob is Json { title: Title, windows: NewWindows }
+
+fn NewJob.checked_windows(self) -> List<Window> {
+  var checked = List<Window>()
+  for i, NewWindow { component, start, end, impact } in @windows {
+    checked.push(Window {
+      component: posting.checked_name("windows[{i}].component", component),
+      notice: posting.NewNotice { start, end, impact }.checked("windows[{i}].end"),
+    })
+  }
+
+  checked
+}
+
+data ShownWindow { id: Text, component: Text, start: Moment, end: Moment, impact: Impact }
+data ShownJob is Json { name: Text, title: Text, windows: List<ShownWindow> }
+
+fn ShownJob.new(name: Str, job: Job) -> ShownJob {
+  windows = job.windows.map(window => {
+    Notice { start, end, impact } = window.notice
+    ShownWindow { id: window.id, component: window.component, start, end, impact }
+  })
+
+  ShownJob { name, title: job.title, windows }
+}
+
+fn put(script: SignedIn<Text>, request: Request, name: Str, new: NewJob) -> Response {
+  job_name = posting.checked_name("name", name)
+  windows = new.checked_windows()
+  database.write(request, script, (state, tx) => {
+    is_new = not state.jobs.has(job_name)
+    saved = state.put_job(edit tx, job_name, new.title, windows)
+    http.json_of(if is_new { 201 } else { 200 }, ShownJob(job_name, saved))
+  })
+}
+
+fn show(_: SignedIn<Text>, request: Request, name: JobName) -> ShownJob {
+  database.read(request, state => ShownJob(name, error.found(state.jobs.get(name))))
+}

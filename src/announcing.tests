@@ -1,0 +1,147 @@
+// Scenes of announcing jobs.
+import server/scenarios { Reply, TestClient, anonymous, kill, start, stored_rows }
+import ./scenes {
+  at_hour, ids_in, job_body, list_of, new_script, notice_ids, pieces_of, post, put_job, revisions,
+  window, window_on, with_board,
+}
+
+with scenarios
+
+const upgrade = "Core switch upgrade"
+
+fn switch_windows() -> List<Text> {
+  [window_on("db", 4, 8, "outage"), window_on("gateway", 4, 5, "partial_outage")]
+}
+
+// Gives the scene a script and the reply to putting switch-7, beside a notice that was posted
+// alone.
+fn with_switch_job(scene: fn(TestClient, Reply)) {
+  with_board(() => {
+    script = new_script()
+    expect post(script, "db", window(1, 6, "degraded")).status() == 201
+    announced = put_job(script, "switch-7", upgrade, switch_windows())
+    expect announced.status() == 201
+    scene(script, announced)
+  })
+}
+
+test "a job's windows are notices of their components" {
+  with_switch_job((script, announced) => {
+    ids = ids_in(announced, "windows")
+    expect announced.text_at("name") == "switch-7" and announced.text_at("title") == upgrade
+    expect announced.json_at("windows")
+      == list_of([0, 1].map(i => "\{\"id\":\"{ids[i]}\",{switch_windows()[i][1..]}"))
+    expect script.get("/jobs/switch-7").body == announced.body
+    expect script.get("/jobs/switch-8").status() == 404
+
+    expect pieces_of("db") == list_of([window(1, 4, "degraded"), window(4, 8, "outage")])
+    listed = script.get("/components/db/notices")
+    expect listed.int_at("notices.size") == 2 and not listed.json_at("notices.0").contains("job")
+    expect listed.text_at("notices.1.job") == "switch-7"
+    expect listed.text_at("notices.1.id") == ids[0] and notice_ids(script, "gateway") == [ids[1]]
+    expect revisions().keys() == ["db", "gateway"]
+  })
+}
+
+test "when a job overruns, only the window that moved gets a new notice and revision" {
+  with_switch_job((script, announced) => {
+    (ids, before) = (ids_in(announced, "windows"), revisions())
+    windows: List<Text> = [
+      window_on("db", 4, 9, "outage"),
+      switch_windows()[1]
+        .replace(at_hour(4), "2027-03-02T05:00:00+01:00")
+        .replace(at_hour(5), "2027-03-02T06:00:00+01:00"),
+    ]
+
+    moved = put_job(script, "switch-7", upgrade, windows)
+    (new_ids, after) = (ids_in(moved, "windows"), revisions())
+    expect moved.status() == 200
+    expect new_ids[1] == ids[1] and after["gateway"] == before["gateway"]
+    expect new_ids[0] != ids[0] and after["db"] > before["db"]
+    expect notice_ids(script, "db")[1..] == [new_ids[0]]
+    expect pieces_of("db") == list_of([window(1, 4, "degraded"), window(4, 9, "outage")])
+
+    again = put_job(script, "switch-7", upgrade, windows)
+    expect again.status() == 200 and again.body == moved.body and revisions() == after
+
+    kill()
+    start([])
+    expect script.get("/jobs/switch-7").body == moved.body
+  })
+}
+
+test "a job that makes no sense is refused, naming the field, and changes nothing" {
+  with_switch_job((script, announced) => {
+    (good, before) = (window_on("cache", 1, 2, "outage"), revisions())
+    refusals: List<(Text, Text)> = [
+      (job_body(upgrade, [good, window_on("db", 2, 2, "outage")]), "windows[1].end"),
+      (job_body(upgrade, [good, good, window_on("DB", 1, 2, "outage")]), "windows[2].component"),
+      (job_body(upgrade, [good, window_on("db", 1, 2, "no_impact")]), "windows[1].impact"),
+      (job_body(upgrade, [good, window_on("db", 25, 26, "outage")]), "windows[1].start"),
+      (job_body(upgrade, [good, window(1, 2, "outage")]), "windows[1].component"),
+      (job_body(upgrade, []), "windows"),
+      (job_body(upgrade, List.filled(201, good)), "windows"),
+      (job_body(upgrade, List.filled(2_000, good)), "windows"),
+      (job_body("   ", [good]), "title"),
+      (`{"title":"No windows"}`, "windows"),
+    ]
+
+    for (body, field) in refusals {
+      refused = script.put("/jobs/switch-7", body)
+      expect (refused.status(), refused.text_at("field")) == (400, field)
+    }
+
+    for name in ["Switch-7", "-7", "a".repeat(101)] {
+      refused = put_job(script, name, upgrade, [good])
+      expect refused.status() == 400 and refused.text_at("field") == "name"
+      expect script.get("/jobs/{name}").status() == 404
+    }
+
+    expect put_job(anonymous(), "switch-7", upgrade, [good]).status() == 401
+    expect script.get("/jobs/switch-7").body == announced.body and stored_rows("jobs").size == 1
+    expect pieces_of("db") == list_of([window(1, 4, "degraded"), window(4, 8, "outage")])
+    expect pieces_of("gateway") == list_of([window(4, 5, "partial_outage")])
+    expect revisions() == before
+  })
+}
+
+test is_title {
+  "a"                    => true
+  " padded "             => true
+  "~\u{a0}"              => true
+  "👩\u{200d}🔧"         => true
+  "🔧".repeat(200)       => true
+  "a".repeat(201)        => false
+  "e\u{301}".repeat(101) => false
+  ""                     => false
+  "\u{a0}\u{3000}"       => false
+  "\u{200b}"             => false
+  "a\u{0}"               => false
+  "a\tb"                 => false
+  "a\n"                  => false
+  "a\u{1f}"              => false
+  "a\u{7f}"              => false
+  "a\u{9f}"              => false
+}
+
+test "the largest job is accepted with room for indenting, and posted in the order sent" {
+  with_board(() => {
+    (script, name, title) = (new_script(), "a".repeat(100), "🔧".repeat(200))
+    windows = List.filled_by(200, i => " ".repeat(200) + window_on(name, 19 - i % 20, 20, "none"))
+    announced = put_job(script, name, title, windows)
+    expect announced.status() == 201 and announced.text_at("title") == title
+    ids = ids_in(announced, "windows")
+    expect ids.size == 200 and notice_ids(script, name) == ids
+  })
+}
+
+test "a job's notice can't be withdrawn by itself" {
+  with_switch_job((script, announced) => {
+    id = announced.text_at("windows.0.id")
+    refused = script.delete("/components/db/notices/{id}")
+    expect refused.status() == 409 and refused.text_at("job") == "switch-7"
+    expect refused.text_at("message").contains("switch-7")
+    expect script.delete("/components/gateway/notices/{id}").status() == 404
+    expect notice_ids(script, "db").has(id)
+  })
+}

@@ -1,0 +1,20 @@
+// A piece of work that's announced as a whole, on any number of components.
+import ./notice { ComponentName, Notice }
+
+pub type JobName = ComponentName
+
+// A window as a script asks for it.
+pub data Window { component: ComponentName, notice: Notice }
+
+// A window with the id of its notice. Notices are never edited, so this copy can't go stale.
+pub data PostedWindow { id: Text, component: ComponentName, notice: Notice }
+
+// Its windows are in the order that they were sent.
+pub data Job { title: Text, windows: List<PostedWindow> }
+
+// Where its notice is stored.
+pub fn PostedWindow.key(self) -> (Text, Text) { (@component, @id) }
+
+pub fn PostedWindow.is_for(self, window: Window) -> Bool {
+  @component == window.component and @notice == window.notice
+}
