@@ -69,6 +69,7 @@ table caller_of(route: Str) -> Caller? {
   "DELETE /components/:component/notices/:id" => :script
   "PUT /jobs/:name"                           => :script
   "GET /jobs/:name"                           => :script
+  "DELETE /jobs/:name"                        => :script
   "POST /keys"                                => :admin
   "GET /keys"                                 => :admin
   "DELETE /keys/:id"                          => :admin

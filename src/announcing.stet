@@ -14,6 +14,7 @@ pub fn add_routes(edit router: http.Router<Text>) {
     // The largest job can take 300 KB, depending on how its JSON is indented and escaped.
     group.with(http.Options { max_body: 1 << 20 }, large => large.write("PUT /jobs/:name", put))
     group.read("GET /jobs/:name", show)
+    group.write("DELETE /jobs/:name", cancel)
   })
 }
 
@@ -66,4 +67,12 @@ fn put(script: SignedIn<Text>, request: Request, name: Str, new: NewJob) -> Resp
 
 fn show(_: SignedIn<Text>, request: Request, name: JobName) -> ShownJob {
   database.read(request, state => ShownJob(name, error.found(state.jobs.get(name))))
+}
+
+fn cancel(script: SignedIn<Text>, request: Request, name: JobName) -> Response {
+  database.write(request, script, (state, tx) => {
+    tx.allow_when_full()
+    if not state.cancel_job(tx, name) { fail error.not_found() }
+    http.empty(204)
+  })
 }

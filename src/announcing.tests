@@ -95,6 +95,7 @@ test "a job that makes no sense is refused, naming the field, and changes nothin
       refused = put_job(script, name, upgrade, [good])
       expect refused.status() == 400 and refused.text_at("field") == "name"
       expect script.get("/jobs/{name}").status() == 404
+      expect script.delete("/jobs/{name}").status() == 404
     }
 
     expect put_job(anonymous(), "switch-7", upgrade, [good]).status() == 401
@@ -143,5 +144,56 @@ test "a job's notice can't be withdrawn by itself" {
     expect refused.text_at("message").contains("switch-7")
     expect script.delete("/components/gateway/notices/{id}").status() == 404
     expect notice_ids(script, "db").has(id)
+  })
+}
+
+test "cancelling a job withdraws its notices, and frees its name" {
+  with_switch_job((script, _) => {
+    expect new_script().delete("/jobs/switch-7").status() == 204  // Any key may.
+    expect pieces_of("db") == list_of([window(1, 6, "degraded")])
+    expect revisions().keys() == ["db"]
+    expect stored_rows("jobs").is_empty() and stored_rows("job_of").is_empty()
+
+    expect script.delete("/jobs/switch-7").status() == 404
+    expect script.get("/jobs/switch-7").status() == 404
+    expect put_job(script, "switch-7", upgrade, switch_windows()).status() == 201
+  })
+}
+
+test "of identical windows the earliest keep their notices, and another job's are left alone" {
+  with_board(() => {
+    (script, outage) = (new_script(), window_on("db", 1, 2, "outage"))
+    a = ids_in(put_job(script, "a", upgrade, [outage, outage]), "windows")
+    b = ids_in(put_job(script, "b", upgrade, [outage, outage]), "windows")
+    expect notice_ids(script, "db") == a + b and Set.of(a + b).size == 4
+    expect pieces_of("db") == list_of([window(1, 2, "outage")])
+
+    expect ids_in(put_job(script, "a", upgrade, [outage]), "windows") == [a[0]]
+    expect notice_ids(script, "db") == [a[0]] + b
+    regrown = ids_in(put_job(script, "a", upgrade, [outage, outage]), "windows")
+    expect regrown[0] == a[0] and notice_ids(script, "db") == [a[0]] + b + [regrown[1]]
+
+    expect script.delete("/jobs/a").status() == 204
+    expect notice_ids(script, "db") == b
+  })
+}
+
+test "a repeat with the same Idempotency-Key gets the first reply, and changes nothing" {
+  with_board(() => {
+    script = new_script()
+    (putting, cancelling) = (
+      script.with_header("idempotency-key", "put"),
+      script.with_header("idempotency-key", "cancel"),
+    )
+    windows = List.filled(200, window_on("db", 1, 2, "outage"))
+    first = put_job(putting, "a", upgrade, windows)
+    expect cancelling.delete("/jobs/a").status() == 204
+    later = put_job(script, "a", upgrade, switch_windows())
+
+    repeat = put_job(putting, "a", upgrade, windows)
+    expect repeat.status() == 201 and repeat.body == first.body
+    expect put_job(putting, "a", "Another title", windows).text_at("error") == "key_reused"
+    expect cancelling.delete("/jobs/a").status() == 204
+    expect script.get("/jobs/a").body == later.body
   })
 }

@@ -92,6 +92,14 @@ pub fn State.put_job(edit self, edit tx: Tx, name: Str, title: Str, windows: [Wi
   saved
 }
 
+// Removes a job and its notices. Returns false if there's none with this name.
+pub fn State.cancel_job(edit self, tx: Tx, name: Str) -> Bool {
+  job = @jobs.get(name) else return false
+  @withdraw_windows(tx, job.windows)
+  @jobs.remove(name)
+  true
+}
+
 fn State.post_window(edit self, edit tx: Tx, name: Str, window: Window) -> PostedWindow {
   id = @post(edit tx, window.component, window.notice)
   @job_of.insert((window.component, id), name)
