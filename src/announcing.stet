@@ -61,6 +61,13 @@ fn put(script: SignedIn<Text>, request: Request, name: Str, new: NewJob) -> Resp
   database.write(request, script, (state, tx) => {
     is_new = not state.jobs.has(job_name)
     saved = state.put_job(edit tx, job_name, new.title, windows)
+
+    // The limit is judged on the result. A 409 discards the edits.
+    if windows.first_where(it => state.is_over_limit(it.component)) is some(window) {
+      message = "{window.component} would have too many notices. Withdraw some old ones."
+      return posting.conflict("component", window.component, message)
+    }
+
     http.json_of(if is_new { 201 } else { 200 }, ShownJob(job_name, saved))
   })
 }

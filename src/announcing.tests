@@ -197,3 +197,32 @@ test "a repeat with the same Idempotency-Key gets the first reply, and changes n
     expect script.get("/jobs/a").body == later.body
   })
 }
+
+test "a job on a full component can move, but none can take it over the limit" {
+  set_time_limit(5m)
+  with_board(() => {
+    script = new_script()
+    for _ in 0..9_999 {
+      expect post(script, "db", window(5, 6, "none")).status() == 201
+    }
+
+    expect put_job(script, "a", upgrade, [window_on("db", 1, 2, "outage")]).status() == 201
+    moved = put_job(script, "a", upgrade, [window_on("db", 2, 3, "outage")])
+    expect moved.status() == 200
+
+    before = revisions()
+    (gateway, db) = (window_on("gateway", 1, 2, "outage"), window_on("db", 1, 2, "outage"))
+    for refused in [
+      put_job(script, "b", upgrade, [gateway, db]),
+      put_job(script, "a", "A new title", [gateway, db, db]),
+    ] {
+      expect refused.status() == 409 and refused.text_at("component") == "db"
+      expect refused.text_at("message").starts_with("db ")
+    }
+
+    expect post(script, "db", window(1, 2, "outage")).status() == 409
+    expect revisions() == before and before.keys() == ["db"]
+    expect script.get("/jobs/b").status() == 404 and script.get("/jobs/a").body == moved.body
+    expect pieces_of("db") == list_of([window(2, 3, "outage"), window(5, 6, "none")])
+  })
+}

@@ -48,6 +48,10 @@ pub fn State.notices_of(self, component: Str) -> List<Notice> {
   @notices.all().under(component).values()
 }
 
+pub fn State.is_over_limit(self, component: Str) -> Bool {
+  @notices.count_under(component) > max_notices
+}
+
 // Saves a notice, and returns its id.
 pub fn State.post(edit self, edit tx: Tx, component: ComponentName, notice: Notice) -> Text {
   claim @notices.row((component, result)) == some(notice)
@@ -204,7 +208,7 @@ pub State is saved_state.Stored {
     proved require kept_listed
 
     within_limit = notices.all_changes(before.notices, ((component, _), _, saved) => {
-      saved is none or notices.count_under(component) <= max_notices
+      saved is none or not after.is_over_limit(component)
     })
 
     tx.guard_rule(
