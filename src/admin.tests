@@ -68,6 +68,7 @@ table caller_of(route: Str) -> Caller? {
   "GET /components/:component/notices"        => :script
   "DELETE /components/:component/notices/:id" => :script
   "PUT /jobs/:name"                           => :script
+  "GET /jobs"                                 => :script
   "GET /jobs/:name"                           => :script
   "DELETE /jobs/:name"                        => :script
   "POST /keys"                                => :admin

@@ -1,6 +1,7 @@
 // The routes that scripts call to announce a whole job at once, each with a key from the admin.
 import error
 import json { Json }
+import system
 import time { Timestamp }
 import server/http { Request, Response, SignedIn }
 import server/verbs { Verbs }
@@ -8,11 +9,13 @@ import ./job { Job, JobName, Window }
 import ./notice { Impact, Notice }
 import ./posting
 import ./state { database }
+import ./status { Wanted }
 
 pub fn add_routes(edit router: http.Router<Text>) {
   router.with(http.Options { caller_kinds: ["team_key"], logged_params: ["name"] }, group => {
     // The largest job can take 300 KB, depending on how its JSON is indented and escaped.
     group.with(http.Options { max_body: 1 << 20 }, large => large.write("PUT /jobs/:name", put))
+    group.read("GET /jobs", list)
     group.read("GET /jobs/:name", show)
     group.write("DELETE /jobs/:name", cancel)
   })
@@ -69,6 +72,24 @@ fn put(script: SignedIn<Text>, request: Request, name: Str, new: NewJob) -> Resp
     }
 
     http.json_of(if is_new { 201 } else { 200 }, ShownJob(job_name, saved))
+  })
+}
+
+data ListedJob { name: Text, title: Text }
+data JobList { jobs: List<ListedJob>, next: Text? }
+JobList is Json { writes_null = true }
+
+// By name.
+fn list(_: SignedIn<Text>, request: Request, wanted: Wanted) -> JobList {
+  database.read(request, state => {
+    page = state.jobs.all().page(
+      wanted.from,
+      wanted.limit,
+      (name, job) => some(ListedJob { name, title: job.title }),
+      max_bytes: system.no_limit,  // By default, long titles would end a page early.
+    )
+
+    JobList { jobs: page.items, next: page.next }
   })
 }
 

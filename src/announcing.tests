@@ -40,6 +40,8 @@ test "a job's windows are notices of their components" {
     expect listed.text_at("notices.1.job") == "switch-7"
     expect listed.text_at("notices.1.id") == ids[0] and notice_ids(script, "gateway") == [ids[1]]
     expect revisions().keys() == ["db", "gateway"]
+    expect script.get("/jobs").body
+      == `{"jobs":[{"name":"switch-7","title":"Core switch upgrade"}],"next":null}`
   })
 }
 
@@ -224,5 +226,27 @@ test "a job on a full component can move, but none can take it over the limit" {
     expect revisions() == before and before.keys() == ["db"]
     expect script.get("/jobs/b").status() == 404 and script.get("/jobs/a").body == moved.body
     expect pieces_of("db") == list_of([window(2, 3, "outage"), window(5, 6, "none")])
+  })
+}
+
+test "jobs are listed by name, 1,000 to a page even with the longest names and titles" {
+  set_time_limit(5m)
+  with_board(() => {
+    (script, title) = (new_script(), "🔧".repeat(200))
+    expect script.get("/jobs").body == `{"jobs":[],"next":null}`
+    names = List.filled_by(1_001, i => i.zero_pad(100))
+    for name in names.reversed() { _ = put_job(script, name, title, switch_windows()) }
+
+    listed = names.map(name => json.object().put("name", name).put("title", title).finish())
+    first = script.get("/jobs")
+    expect first.int_at("jobs.size") == 1_000 and first.json_at("jobs") == list_of(listed[..1_000])
+    rest = script.get("/jobs?from={first.text_at("next")}")
+    expect rest.json_at("jobs") == list_of(listed[1_000..]) and rest.json_at("next") == "null"
+
+    two = script.get("/jobs?limit=2")
+    expect two.json_at("jobs") == list_of(listed[..2])
+    expect script.get("/jobs?limit=1&from={two.text_at("next")}").json_at("jobs")
+      == list_of([listed[2]])
+    for limit in [0, 1_001] { expect script.get("/jobs?limit={limit}").status() == 400 }
   })
 }

@@ -14,8 +14,8 @@ pub fn add_routes(edit router: http.Router<Text>) {
   router.stream("GET /events", watch)
 }
 
-type PageSize = Int where 1 <= it <= 1_000
-data Wanted is http.Query { from: Text = "", limit: PageSize = 1_000 }
+pub type PageSize = Int where 1 <= it <= 1_000
+pub data Wanted is http.Query { from: Text = "", limit: PageSize = 1_000 }
 
 data Component { name: Text, revision: Int }
 data ComponentList { components: List<Component>, next: Text? }
