@@ -2,7 +2,7 @@
 import server/scenarios { Reply, TestClient, anonymous, kill, start, stored_rows }
 import ./scenes {
   at_hour, ids_in, job_body, list_of, new_script, notice_ids, pieces_of, post, put_job, revisions,
-  window, window_on, with_board,
+  reason, reasons_of, window, window_on, with_board,
 }
 
 with scenarios
@@ -35,6 +35,8 @@ test "a job's windows are notices of their components" {
     expect script.get("/jobs/switch-8").status() == 404
 
     expect pieces_of("db") == list_of([window(1, 4, "degraded"), window(4, 8, "outage")])
+    expect reasons_of("db") == list_of([reason("switch-7", upgrade, 4, 8, "outage")])
+    expect reasons_of("cache") == "[]"
     listed = script.get("/components/db/notices")
     expect listed.int_at("notices.size") == 2 and not listed.json_at("notices.0").contains("job")
     expect listed.text_at("notices.1.job") == "switch-7"
@@ -104,6 +106,7 @@ test "a job that makes no sense is refused, naming the field, and changes nothin
     expect script.get("/jobs/switch-7").body == announced.body and stored_rows("jobs").size == 1
     expect pieces_of("db") == list_of([window(1, 4, "degraded"), window(4, 8, "outage")])
     expect pieces_of("gateway") == list_of([window(4, 5, "partial_outage")])
+    expect reasons_of("db") == list_of([reason("switch-7", upgrade, 4, 8, "outage")])
     expect revisions() == before
   })
 }
@@ -153,7 +156,7 @@ test "cancelling a job withdraws its notices, and frees its name" {
   with_switch_job((script, _) => {
     expect new_script().delete("/jobs/switch-7").status() == 204  // Any key may.
     expect pieces_of("db") == list_of([window(1, 6, "degraded")])
-    expect revisions().keys() == ["db"]
+    expect reasons_of("db") == "[]" and revisions().keys() == ["db"]
     expect stored_rows("jobs").is_empty() and stored_rows("job_of").is_empty()
 
     expect script.delete("/jobs/switch-7").status() == 404
@@ -168,6 +171,8 @@ test "of identical windows the earliest keep their notices, and another job's ar
     a = ids_in(put_job(script, "a", upgrade, [outage, outage]), "windows")
     b = ids_in(put_job(script, "b", upgrade, [outage, outage]), "windows")
     expect notice_ids(script, "db") == a + b and Set.of(a + b).size == 4
+    expect reasons_of("db")
+      == list_of(["a", "a", "b", "b"].map(job => reason(job, upgrade, 1, 2, "outage")))
     expect pieces_of("db") == list_of([window(1, 2, "outage")])
 
     expect ids_in(put_job(script, "a", upgrade, [outage]), "windows") == [a[0]]
@@ -248,5 +253,71 @@ test "jobs are listed by name, 1,000 to a page even with the longest names and t
     expect script.get("/jobs?limit=1&from={two.text_at("next")}").json_at("jobs")
       == list_of([listed[2]])
     for limit in [0, 1_001] { expect script.get("/jobs?limit={limit}").status() == 400 }
+  })
+}
+
+test "a new title keeps the notices, and reaches open pages" {
+  with_switch_job((script, announced) => {
+    _ = post(script, "cache", window(1, 2, "none"))
+    (events, before) = (anonymous().stream("/events"), revisions())
+    expect events.read_for(2s).size == 1
+
+    // Readers can't see the order of a job's windows.
+    reordered = put_job(script, "switch-7", upgrade, switch_windows().reversed())
+    expect ids_in(reordered, "windows") == ids_in(announced, "windows").reversed()
+    expect script.get("/jobs/switch-7").body == reordered.body
+    expect events.read_for(2s).is_empty() and revisions() == before
+
+    swap = "Core switch swap"
+    retitled = put_job(script, "switch-7", swap, switch_windows())
+    expect retitled.status() == 200 and ids_in(retitled, "windows") == ids_in(announced, "windows")
+    expect events.next(100ms).header("event") == "changed"
+    after = revisions()
+    expect after["db"] > before["db"] and after["gateway"] > before["gateway"]
+    expect after["cache"] == before["cache"]
+    expect reasons_of("db") == list_of([reason("switch-7", swap, 4, 8, "outage")])
+    expect reasons_of("gateway") == list_of([reason("switch-7", swap, 4, 5, "partial_outage")])
+  })
+}
+
+test "jobs merge into one piece, and each window keeps its own reason" {
+  with_board(() => {
+    script = new_script()
+    _ = put_job(script, "b", "B", [window_on("db", 1, 3, "outage")])
+    _ = put_job(script, "a", "A", [
+      window_on("db", 3, 4, "outage"),
+      window_on("db", 1, 2, "degraded"),
+    ])
+    expect pieces_of("db") == list_of([window(1, 4, "outage")])
+    expect reasons_of("db") == list_of([
+      reason("a", "A", 1, 2, "degraded"),
+      reason("b", "B", 1, 3, "outage"),
+      reason("a", "A", 3, 4, "outage"),
+    ])
+
+    expect script.delete("/jobs/b").status() == 204
+    expect pieces_of("db") == list_of([window(1, 2, "degraded"), window(3, 4, "outage")])
+  })
+}
+
+test "reasons go by start, then job, then end, then mildest impact" {
+  with_board(() => {
+    script = new_script()
+    ordered = [
+      ("b", 0, 9, "outage"),
+      ("a", 1, 2, "outage"),
+      ("a", 1, 3, "none"),
+      ("a", 1, 3, "degraded"),
+      ("a", 1, 3, "partial_outage"),
+      ("a", 1, 3, "outage"),
+      ("b", 1, 2, "none"),
+    ]
+
+    for name in ["b", "a"] {
+      own = ordered.filter(it => it.0 == name).reversed()
+      _ = put_job(script, name, upgrade, own.map(it => window_on("db", it.1, it.2, it.3)))
+    }
+
+    expect reasons_of("db") == list_of(ordered.map(it => reason(it.0, upgrade, it.1, it.2, it.3)))
   })
 }

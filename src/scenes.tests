@@ -43,6 +43,14 @@ pub fn pieces_of(component: Str) -> Text {
   anonymous().get("/components/{component}/timeline").json_at("pieces")
 }
 
+pub fn reasons_of(component: Str) -> Text {
+  anonymous().get("/components/{component}/timeline").json_at("reasons")
+}
+
+pub fn reason(job: Str, title: Str, from: Int, to: Int, impact: Str) -> Text {
+  "\{\"job\":{json.quote(job)},\"title\":{json.quote(title)},{window(from, to, impact)[1..]}"
+}
+
 pub fn list_of(windows: [Text]) -> Text { "[{windows.join(",")}]" }
 
 // The JSON of a job's window.

@@ -79,7 +79,7 @@ pub fn State.withdraw(edit self, tx: Tx, component: ComponentName, id: Str) -> B
 // Announces a job, in place of any that has this name, and returns it as it's saved.
 pub fn State.put_job(edit self, edit tx: Tx, name: Str, title: Str, windows: [Window]) -> Job {
   earlier = @jobs.get(name)
-  var unmatched: List<PostedWindow> = earlier?.windows else []
+  var unmatched: List<PostedWindow> = copy (earlier?.windows else [])
   var posted = List<PostedWindow>()
   for window in windows {
     // Identical windows stay in the order that they were posted, so this finds the earliest.
@@ -91,6 +91,12 @@ pub fn State.put_job(edit self, edit tx: Tx, name: Str, title: Str, windows: [Wi
   }
 
   @withdraw_windows(tx, unmatched)
+
+  // The title is in the reasons of every component, even one whose notices were all kept.
+  if earlier is some(was) and was.title != title {
+    for window in posted { @mark_changed(window.component, tx.now) }
+  }
+
   saved = Job { title, windows: posted }
   @jobs.put(name, saved)
   saved
@@ -125,6 +131,15 @@ fn State.mark_changed(edit self, component: Str, now: Moment) {
     @revisions.remove(component)
   } else {
     @revisions.put(component, @last_revision)
+  }
+}
+
+// Whether open pages will be told of a change since `before`, and read this component again or drop
+// it. They're told when the last revision rises, and read each component whose own has changed.
+fn State.has_renewed(self, before: State, component: Str) -> Bool {
+  before.last_revision < @last_revision and match @revisions.get(component) {
+    some(revision) => before.last_revision < revision <= @last_revision
+    none => @notices.count_under(component) == 0
   }
 }
 
@@ -178,20 +193,23 @@ pub State is saved_state.Stored {
 
     tx.guard_rule("a job changes no notices but its own", is_own)
 
-    // A page is told when the last revision rises, and reads each component whose own has changed.
     is_marked = before.last_revision <= last_revision
-      and notices.all_changes(before.notices, ((component, _), _, _) => {
-        before.last_revision < last_revision and match revisions.get(component) {
-          some(revision) => before.last_revision < revision <= last_revision
-          none => notices.count_under(component) == 0
-        }
-      })
+      and notices.all_changes(before.notices, (key, _, _) => after.has_renewed(before, key.0))
 
     kept_marked = tx.keeps_rule("a changed component gets a new revision", is_marked)
     proved require kept_marked
 
-    // The same holds for a revision that changes while its notices don't. If it went back, a page
-    // could take it for one that it has already read.
+    is_title_marked = jobs.all_changes(before.jobs, (_, was, saved) => {
+      job = saved else return true
+      was?.title == some(job.title)
+        or job.windows.all(it => after.has_renewed(before, it.component))
+    })
+
+    kept_title_marked = tx.keeps_rule("a new title gives new revisions", is_title_marked)
+    proved require kept_title_marked
+
+    // A revision may change while its notices don't. If it went back, a page could take it for one
+    // that it has already read.
     is_fresh = revisions.all_changes(before.revisions, (_, _, saved) => {
       if saved is some(revision) { before.last_revision < revision <= last_revision } else { true }
     })

@@ -180,3 +180,13 @@ test "a job may withdraw several notices of its own, but touch no others" {
 
   expect broken == if other == 0 { none } else { some("a job changes no notices but its own") }
 }
+
+test "a job's components get new revisions with its title" {
+  marked = each("db", "cache")
+  broken = broken_with_jobs("key:1", (state, tx) => {
+    _ = state.jobs.update("a", job => job.title = "Swap")
+    state.mark_changed(marked, tx.now)
+  })
+
+  expect broken == if marked == "db" { none } else { some("a new title gives new revisions") }
+}

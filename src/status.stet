@@ -4,7 +4,7 @@ import server/http { Anyone, Request }
 import server/saved_state
 import server/updates
 import server/verbs { Verbs }
-import ./notice { ComponentName, Impact }
+import ./notice { ComponentName, Impact, Notice }
 import ./state { database, State }
 import ./timeline { Piece }
 
@@ -31,7 +31,21 @@ fn list_components(_: Anyone, request: Request, wanted: Wanted) -> ComponentList
   })
 }
 
-data Timeline is Json { component: Text, pieces: List<Piece> }
+data Reason { job: Text, title: Text, start: Moment, end: Moment, impact: Impact }
+data Timeline is Json { component: Text, pieces: List<Piece>, reasons: List<Reason> }
+
+// One for each window that a job has on this component.
+fn reasons_for(state: State, component: Str) -> List<Reason> {
+  var reasons = List<Reason>()
+  for (key, job) in state.job_of.all().under(component).to_list() {
+    Notice { start, end, impact } = state.notices.get(key) else panic("a job's notice is stored")
+    title = state.jobs.read(job, it => copy it.title) else panic("a notice's job is stored")
+    reasons.push(Reason { job, title, start, end, impact })
+  }
+
+  reasons.sort_by(it => (it.start, it.job[..], it.end, it.impact.severity))
+  reasons
+}
 
 // Whether one of the component's stored notices has this impact at this time.
 spec fn is_announced(state: State, component: Str, time: Moment, impact: Impact) -> Bool {
@@ -65,7 +79,8 @@ fn timeline_of(state: State, component: Str) -> Timeline {
     }
   }
 
-  Timeline { component, pieces: timeline.merge(state.notices_of(component)) }
+  pieces = timeline.merge(state.notices_of(component))
+  Timeline { component, pieces, reasons: reasons_for(state, component) }
 }
 
 fn show_timeline(_: Anyone, request: Request, component: ComponentName) -> Timeline {
