@@ -101,7 +101,8 @@ pub fn revisions() -> Map<Text, Int> {
 }
 
 // A status page, which reads the board only when it's told to, and only the timelines that changed.
-pub type Page { pub events: OpenStream, pub timelines: Map<Text, (Int, Text)> = Map() }
+pub type Page { pub events: OpenStream, pub timelines: Map<Text, ReadTimeline> = Map() }
+pub data ReadTimeline { revision: Int, pieces: Text, reasons: Text }
 
 pub fn open_page() -> Page { Page { events: anonymous().stream("/events") } }
 
@@ -112,13 +113,15 @@ pub fn Page.shown(edit self) -> List<(Text, Text)> {
     expect event.header("event") == "changed"
     listing = json.decode<Listing>(anonymous().get("/components").body)
     @timelines = Map.of(listing.components, listed => {
-      if @timelines.get(listed.name) is some(had) and had.0 == listed.revision {
+      if @timelines.get(listed.name) is some(had) and had.revision == listed.revision {
         return (listed.name, had)
       }
 
-      (listed.name, (listed.revision, pieces_of(listed.name)))
+      timeline = anonymous().get("/components/{listed.name}/timeline")
+      (pieces, reasons) = (timeline.json_at("pieces"), timeline.json_at("reasons"))
+      (listed.name, ReadTimeline { revision: listed.revision, pieces, reasons })
     })
   }
 
-  @timelines.map((name, (_, pieces)) => (name, pieces))
+  @timelines.map((name, timeline) => (name, timeline.pieces))
 }
