@@ -1,8 +1,9 @@
 // Scenes of announcing jobs.
-import server/scenarios { Reply, TestClient, anonymous, kill, start, stored_rows }
+import tasks
+import server/scenarios { Reply, TestClient, anonymous, kill, power_loss, start, stored_rows }
 import ./scenes {
-  at_hour, ids_in, job_body, list_of, new_script, notice_ids, pieces_of, post, put_job, revisions,
-  reason, reasons_of, window, window_on, with_board,
+  at_hour, ids_in, job_body, list_of, new_script, notice_ids, open_page, pieces_of, post, put_job,
+  revisions, reason, reasons_of, window, window_on, with_board,
 }
 
 with scenarios
@@ -319,5 +320,97 @@ test "reasons go by start, then job, then end, then mildest impact" {
     }
 
     expect reasons_of("db") == list_of(ordered.map(it => reason(it.0, upgrade, it.1, it.2, it.3)))
+  })
+}
+
+// Version `n` of a job, which shares a window with the others, and has two of its own.
+fn put_version(script: TestClient, n: Int) -> Reply {
+  windows: List<Text> = [
+    window_on("db", 0, 1, "none"),
+    window_on("db", n, n + 1, "outage"),
+    window_on("link-{n}", 1, 2, "outage"),
+  ]
+
+  put_job(script, "switch-7", "Version {n}", windows)
+}
+
+fn reasons_in_version(n: Int) -> Text {
+  list_of([
+    reason("switch-7", "Version {n}", 0, 1, "none"),
+    reason("switch-7", "Version {n}", n, n + 1, "outage"),
+  ])
+}
+
+// Expects the board to have one whole version of the job or none, and no other notice but `alone`.
+// Returns that version.
+fn whole_version(script: TestClient, alone: Reply) -> Int? {
+  (job, lone_ids) = (script.get("/jobs/switch-7"), List.filled(1, alone.text_at("id")))
+  if job.status() == 404 {
+    expect notice_ids(script, "db") == lone_ids and reasons_of("db") == "[]"
+    expect revisions().keys() == ["db"]
+    return none
+  }
+
+  n = job.text_at("title").trim_prefix("Version ").to_int() else panic("it has a number")
+  ids = ids_in(job, "windows")
+  expect ids.size == 3 and revisions().keys() == ["db", "link-{n}"]
+  expect notice_ids(script, "db") == lone_ids + ids[..2]
+  expect notice_ids(script, "link-{n}") == [ids[2]]
+  expect reasons_of("db") == reasons_in_version(n)
+  n
+}
+
+// This runs many times, with a crash, a power loss or a disk fault at each write and sync in turn.
+test "whatever fails, a job is announced, replaced or cancelled whole or not at all" {
+  set_time_limit(5m)
+  (was, wanted): (Int?, Int?) = each((none, some(2)), (some(1), some(2)), (some(1), none))
+  with_board(() => {
+    script = new_script()
+    alone = post(script, "db", window(1, 6, "degraded"))
+    if was is some(n) { _ = put_version(script, n) }
+
+    retrying = script.with_header("idempotency-key", "change")
+    reply = simulate(() => change_to(retrying, wanted))
+    power_loss()
+    start([])
+    found = whole_version(script, alone)
+    expect found == wanted or (found == was and reply.end is not :status(200 | 201 | 204))
+
+    status = if wanted is none { 204 } else if was is none { 201 } else { 200 }
+    expect change_to(retrying, wanted).status() == status
+    expect whole_version(script, alone) == wanted
+  })
+}
+
+fn change_to(script: TestClient, version: Int?) -> Reply {
+  if version is some(n) { put_version(script, n) } else { script.delete("/jobs/switch-7") }
+}
+
+test "when scripts race for one job, readers and open pages only see whole versions" {
+  set_time_limit(5m)
+  versions: List<Int?> = each([some(1), some(2), some(3)], [some(1), none, some(3)])
+  with_board(() => {
+    scripts = versions.map(_ => new_script())
+    alone = post(scripts[0], "db", window(1, 6, "degraded"))
+    var page = open_page()
+    (statuses, seen) = simulate(only: [], () => {
+      tasks.all(
+        () => tasks.map_index(3, i => change_to(scripts[i], versions[i]).status()),
+        () => tasks.map_index(3, _ => reasons_of("db")),
+      )
+    })
+
+    for reasons in seen {
+      expect reasons == "[]" or [1, 2, 3].any(n => reasons == reasons_in_version(n))
+    }
+
+    // Each 201 made the job and each 204 removed it.
+    last = whole_version(scripts[0], alone)
+    expect versions.has(last) and statuses.all(it => it is 200 | 201 | 204 | 404)
+    expect statuses.count(it => it == 201) - statuses.count(it => it == 204)
+      == if last is none { 0 } else { 1 }
+
+    expect page.shown().map(it => it.0) == revisions().keys()
+    for name, timeline in page.timelines { expect timeline.reasons == reasons_of(name) }
   })
 }
