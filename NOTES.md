@@ -35,10 +35,12 @@ None.
 - A component gets a new revision just when its notices or reasons change. So sending a job again changes none, even with its windows in another order.
 - Past notices don't expire. A timeline includes them until they're withdrawn.
 - A component may have 10,000 notices, past ones included, and the team 1,000 keys. One more gets 409, even if it's an outage. A job's windows count, and the limit is judged on the result, so a job on a full component can still move.
-- Components and jobs aren't limited. If they fill the board's memory, posting a notice or putting a job gets 507 until notices are withdrawn. Cancelling a job still works.
+- Components and jobs aren't limited. If they fill the board's memory, every post gets 507 until notices are withdrawn, and so does a job that's new or takes more room. Cancelling a job still works.
 - `/events` may send one event for several changes, or one for a notice that left its timeline as it was.
 - Revisions aren't consecutive, and can go back when a backup is restored. Those given out after a restore are still new, as long as the machine's clock hasn't been set back.
-- An `Idempotency-Key` lasts a day, and belongs to the API key that sent it, so a retry with another API key posts the notice again. A repeat gets the first reply even if its notice has since been withdrawn.
+- An `Idempotency-Key` lasts a day, and belongs to the API key that sent it, so a retry with another API key posts the notice again. A repeat gets the first reply even if its notice has since been withdrawn, or its job changed.
+- Once the board's memory is half full, a job's reply of over 2,000 bytes isn't kept for its `Idempotency-Key`. A repeat still changes nothing, but gets 409 `already_done`.
+- A job's body may take 1 MiB, and any other 64 KiB. A larger one gets 413.
 - One address may have 100 event streams open. The whole board has room for 3 for each MiB of its memory limit, or about a third of its limit on open files if that's fewer. Past that, a new stream waits up to 30 seconds and gets 503, or replaces one from the address that has the most. They all end when the drain does.
 - After five wrong passwords in a row from one address, its logins get 429 until the time in `Retry-After`, even with the right password.
 - There's one admin, whose session can't post notices. Ten minutes after logging in, they have to send `password` to make a key. They may have 20 sessions, and one more ends the least recently used.

@@ -1,5 +1,5 @@
 // Runs the built board, for what a simulation can't show: the largest timeline within the limits on
-// a request, a real disk, real password hashes, and a real signal.
+// a request, a full memory, a real disk, real password hashes, and a real signal.
 import exec
 import json { Json }
 import settings
@@ -9,7 +9,10 @@ import web
 data Session is Json { token: Text }
 data Key is Json { key: Text }
 data Window is Json { start: Moment, end: Moment, impact: Text }
-data Timeline is Json { pieces: List<Window> }
+data Reason { job: Text, title: Text, start: Moment }
+data Timeline is Json { pieces: List<Window>, reasons: List<Reason> }
+data JobWindow { component: Text, start: Moment, end: Moment, impact: Text }
+data Job is Json { title: Text, windows: List<JobWindow> }
 data NoticeList is Json { notices: List<Window> }
 
 const first_password: Setting = "a long password"
@@ -17,7 +20,7 @@ const changed_password: Setting = "a changed long phrase"
 const most_notices = 10_000
 const last_minute = 2 * most_notices - 1
 
-fn start_board(password: Setting) -> exec.Child {
+fn start_board(password: Setting, memory: Setting = "1G") -> exec.Child {
   program = settings.program("PROGRAM") else panic("PROGRAM isn't set")
   options = exec.Start {
     output: :pipe,
@@ -25,6 +28,7 @@ fn start_board(password: Setting) -> exec.Child {
       exec.EnvVar { name: "ADMIN_NAME", value: "ann" },
       exec.EnvVar { name: "ADMIN_PASSWORD", value: password },
       exec.EnvVar { name: "STET_LINGER", value: "5s" },
+      exec.EnvVar { name: "STET_MEMORY", value: memory },
     ],
     overrides: exec.any_environment(),
   }
@@ -106,6 +110,69 @@ fn check_drain(board: exec.Child, reader: web.Client) {
   if exec.stop(board, :term, 30s) is not :exited(0) { panic("the board didn't stop cleanly") }
 }
 
+const longest_title = "🔧".repeat(200)
+
+fn longest_name(number: Int) -> Text { number.zero_pad(100) }
+
+// Puts a job of the largest size. Its windows take turns with those of the 49 jobs around it.
+fn put_job(script: web.Client, number: Int, component_for: fn(Int) -> Text) -> u16? {
+  windows = List.filled_by(200, i => {
+    minute = 50 * i + number % 50
+    Window { start, end, impact } = window(minute, minute + 1, "partial_outage")
+    JobWindow { component: component_for(i), start, end, impact }
+  })
+
+  body = json.encode(Job { title: longest_title, windows })
+  status_of(script, "/jobs/{longest_name(number)}", web.Request {
+    method: "PUT",
+    body: :json(body),
+  })
+}
+
+fn cancel_job(script: web.Client, number: Int) -> u16? {
+  status_of(script, "/jobs/{longest_name(number)}", web.Request { method: "DELETE" })
+}
+
+// More jobs race for one component than it has room for.
+fn check_most_reasons(script: web.Client, reader: web.Client) {
+  component = longest_name(0)
+  statuses = tasks.map_index(60, max_tasks: 16, number => put_job(script, number, _ => component))
+  if statuses.count(status => status == 201) != 50
+      or statuses.count(status => status == 409) != 10 {
+    panic("the room didn't go to just 50 jobs")
+  }
+
+  var expected = List<Reason>()
+  for number, status in statuses {
+    if status != 201 { continue }
+    for i in 0..200 {
+      start = Moment.epoch() + 1m * (50 * i + number % 50)
+      expected.push(Reason { job: longest_name(number), title: longest_title, start })
+    }
+  }
+
+  expected.sort_by(reason => reason.start)
+  if reader.get_json<Timeline>("/components/{component}/timeline").reasons != expected {
+    panic("the reasons are wrong")
+  }
+}
+
+// Every job has a window on each of 200 components, so cancelling one also saves 200 revisions.
+fn check_full_memory(script: web.Client) {
+  var number = 100
+  loop {
+    status = put_job(script, number, i => longest_name(i + 1))
+    if status == 507 { break }
+    if status != 201 { panic("a job was refused while there was room") }
+    number += 1
+  }
+
+  if status_of(script, "/jobs/{longest_name(number)}") != 404 { panic("a refused job was saved") }
+  if cancel_job(script, 100) != 204 { panic("a full board didn't cancel a job") }
+  listed = script.get_json<NoticeList>("/components/{longest_name(1)}/notices")
+  if listed.notices.size != number - 101 { panic("the notices aren't the jobs' windows") }
+}
+
 fn main() {
   url = settings.url("URL") else panic("URL isn't set")
   var board = start_board(first_password)
@@ -128,4 +195,9 @@ fn main() {
 
   check_first_event(reader)
   check_drain(board, reader)
+
+  board = start_board(changed_password, memory: "128M")
+  check_most_reasons(script, reader)
+  check_full_memory(script)
+  _ = exec.stop(board, :kill, 0s)
 }
