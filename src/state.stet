@@ -57,6 +57,7 @@ pub fn State.post(edit self, edit tx: Tx, component: ComponentName, notice: Noti
   claim @notices.row((component, result)) == some(notice)
   claim (old @notices).row((component, result)) is none
   claim @notices.differs_only_at(old @notices, (component, result))
+  claim @follows(old self)
 
   id = tx.new_id()
   @notices.insert((component, id), notice)
@@ -69,6 +70,7 @@ pub fn State.withdraw(edit self, tx: Tx, component: ComponentName, id: Str) -> B
   claim @notices.differs_only_at(old @notices, (component, id))
     and not @notices.has((component, id))
   claim result == (old @notices).has((component, id))
+  claim @follows(old self)
 
   if not @notices.has((component, id)) { return false }
   @notices.remove((component, id))
@@ -78,24 +80,26 @@ pub fn State.withdraw(edit self, tx: Tx, component: ComponentName, id: Str) -> B
 
 // Announces a job, in place of any that has this name, and returns it as it's saved.
 pub fn State.put_job(edit self, edit tx: Tx, name: Str, title: Str, windows: [Window]) -> Job {
-  earlier = @jobs.get(name)
-  var unmatched: List<PostedWindow> = copy (earlier?.windows else [])
-  var posted = List<PostedWindow>()
-  for window in windows {
-    // Identical windows stay in the order that they were posted, so this finds the earliest.
-    if unmatched.find_where(it => it.is_for(window)) is some(at) {
-      posted.push(unmatched.remove(at))
-    } else {
-      posted.push(@post_window(edit tx, name, window))
-    }
+  claim @follows(old self)
+  claim @jobs.row(name) == some(result) and @jobs.differs_only_at(old @jobs, name)
+  claim if (old @jobs).row(name)?.title != some(title) {
+    every window in result.windows { @has_marked(old self, window.component) }
   }
 
+  claim result.title == title
+  claim @notices.size() - (old @notices).size()
+    == result.windows.size - (old self).windows_of(name).size
+
+  earlier = @jobs.get(name)
+  (posted, unmatched) = @match_windows(edit tx, name, earlier?.windows else [], windows)
+  spec matched = self
   @withdraw_windows(tx, unmatched)
+  proof follows_on(old self, matched, self)
+  spec withdrawn = self
 
   // The title is in the reasons of every component, even one whose notices were all kept.
-  if earlier is some(was) and was.title != title {
-    for window in posted { @mark_changed(window.component, tx.now) }
-  }
+  if earlier?.title != some(title) { @mark_windows(posted, tx.now) }
+  proof follows_on(old self, withdrawn, self)
 
   saved = Job { title, windows: posted }
   @jobs.put(name, saved)
@@ -104,23 +108,116 @@ pub fn State.put_job(edit self, edit tx: Tx, name: Str, title: Str, windows: [Wi
 
 // Removes a job and its notices. Returns false if there's none with this name.
 pub fn State.cancel_job(edit self, tx: Tx, name: Str) -> Bool {
+  claim @follows(old self)
+  claim not @jobs.has(name) and @jobs.differs_only_at(old @jobs, name)
+  claim result == (old @jobs).has(name)
+  claim result or identical(self, old self)
+
   job = @jobs.get(name) else return false
   @withdraw_windows(tx, job.windows)
   @jobs.remove(name)
   true
 }
 
-fn State.post_window(edit self, edit tx: Tx, name: Str, window: Window) -> PostedWindow {
-  id = @post(edit tx, window.component, window.notice)
-  @job_of.insert((window.component, id), name)
-  PostedWindow { id, component: window.component, notice: window.notice }
+// Gives each window one of the `earlier` notices, or else posts one. Returns the windows with their
+// ids, and what's left of `earlier`.
+fn State.match_windows(
+  edit self,
+  edit tx: Tx,
+  name: Str,
+  earlier: [PostedWindow],
+  windows: [Window],
+) -> (List<PostedWindow>, List<PostedWindow>) {
+  claim @follows(old self) and identical(@jobs, old @jobs)
+  claim @notices.size() - (old @notices).size() == result.0.size + result.1.size - earlier.size
+
+  var posted = List<PostedWindow>(), unmatched = copy earlier
+  for window in windows {
+    invariant @follows(old self) and identical(@jobs, old @jobs)
+    invariant @notices.size() - (old @notices).size() == posted.size + unmatched.size - earlier.size
+
+    // Identical windows stay in the order that they were posted, so this finds the earliest.
+    if unmatched.find_where(it => it.is_for(window)) is some(at) {
+      posted.push(unmatched.remove(at))
+    } else {
+      spec previous = self
+      id = @post(edit tx, window.component, window.notice)
+      proof follows_on(old self, previous, self)
+      @job_of.insert((window.component, id), name)
+      posted.push(PostedWindow { id, component: window.component, notice: window.notice })
+    }
+  }
+
+  (posted, unmatched)
 }
 
 fn State.withdraw_windows(edit self, tx: Tx, windows: [PostedWindow]) {
-  for window in windows {
+  claim @follows(old self) and identical(@jobs, old @jobs)
+  claim @notices.size() == (old @notices).size() - windows.size
+
+  for done, window in windows {
+    invariant @follows(old self) and identical(@jobs, old @jobs)
+    invariant @notices.size() == (old @notices).size() - done
+
+    spec previous = self
     if not @withdraw(tx, window.component, window.id) { panic("a job's window has a notice") }
+    proof follows_on(old self, previous, self)
     @job_of.remove(window.key())
   }
+}
+
+fn State.mark_windows(edit self, windows: [PostedWindow], now: Moment) {
+  claim @follows(old self)
+  claim every window in windows { @has_marked(old self, window.component) }
+
+  for done, window in windows {
+    invariant @follows(old self)
+    invariant every i in 0..done { @has_marked(old self, windows[i].component) }
+
+    @mark_changed(window.component, now)
+  }
+}
+
+spec fn State.windows_of(self, name: Str) -> [PostedWindow] { @jobs.row(name)?.windows else [] }
+
+spec fn State.has_notices(self, component: Str) -> Bool {
+  any id: Text { @notices.has((component, id)) }
+}
+
+proof fn notices_are_counted(state: State) {
+  claim every component: Text {
+    state.has_notices(component) == (state.notices.count_under(component) > 0)
+  }
+}
+
+// Since `before`, the component has been given a new revision, or none if it has no notices.
+spec fn State.has_marked(self, before: State, component: Str) -> Bool {
+  before.last_revision < @last_revision
+    and @revisions.has(component) == @has_notices(component)
+    and if @revisions.row(component) is some(revision) {
+      before.last_revision < revision <= @last_revision
+    }
+}
+
+spec fn State.has_left_alone(self, before: State, component: Str) -> Bool {
+  @revisions.row(component) == before.revisions.row(component) and every id: Text {
+    @notices.row((component, id)) == before.notices.row((component, id))
+  }
+}
+
+// What any run of posts and withdrawals leaves true.
+spec fn State.follows(self, before: State) -> Bool {
+  before.last_revision <= @last_revision
+    and @notices.has_same_origin(before.notices)
+    and @revisions.has_same_origin(before.revisions)
+    and every component: Text {
+      @has_marked(before, component) or @has_left_alone(before, component)
+    }
+}
+
+proof fn follows_on(first: State, second: State, third: State) {
+  require second.follows(first) and third.follows(second)
+  claim third.follows(first)
 }
 
 // Revisions keep up with the clock, since a plain count would give out the same ones again after a
@@ -151,7 +248,7 @@ fn State.lists_rightly(self, component: Str) -> Bool {
 // of them. Unlike a rule, this is also about the components that a change doesn't touch.
 spec fn State.is_valid(self) -> Bool {
   every component: Text {
-    @revisions.has(component) == (any id: Text { @notices.has((component, id)) })
+    @revisions.has(component) == @has_notices(component)
       and if @revisions.row(component) is some(revision) { revision <= @last_revision }
   }
 }
@@ -193,6 +290,7 @@ pub State is saved_state.Stored {
 
     tx.guard_rule("a job changes no notices but its own", is_own)
 
+    proof notices_are_counted(after)
     is_marked = before.last_revision <= last_revision
       and notices.all_changes(before.notices, (key, _, _) => after.has_renewed(before, key.0))
 
