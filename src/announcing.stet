@@ -8,7 +8,7 @@ import server/verbs { Verbs }
 import ./job { Job, JobName, Window }
 import ./notice { Impact, Notice }
 import ./posting
-import ./state { database }
+import ./state { database, State }
 import ./status { Wanted }
 
 pub fn add_routes(edit router: http.Router<Text>) {
@@ -34,7 +34,18 @@ data NewWindow { component: Text, start: Timestamp, end: Timestamp, impact: Impa
 type NewWindows = List<NewWindow> where 1 <= it.size <= 200, "must have 1 to 200 windows"
 data NewJob is Json { title: Title, windows: NewWindows }
 
+spec fn NewJob.asks_for(self, windows: [Window]) -> Bool {
+  windows.size == @windows.size and every i in 0..windows.size {
+    windows[i].component == @windows[i].component
+      and windows[i].notice.start == @windows[i].start.moment()
+      and windows[i].notice.end == @windows[i].end.moment()
+      and windows[i].notice.impact == @windows[i].impact
+  }
+}
+
 fn NewJob.checked_windows(self) -> List<Window> {
+  claim if succeeds { @asks_for(result) }
+
   var checked = List<Window>()
   for i, NewWindow { component, start, end, impact } in @windows {
     checked.push(Window {
@@ -59,6 +70,11 @@ fn ShownJob.new(name: Str, job: Job) -> ShownJob {
 }
 
 fn put(script: SignedIn<Text>, request: Request, name: Str, new: NewJob) -> Response {
+  // What's saved is the job that was sent, under the name in the path.
+  claim before State.put_job(_, _, saved_under, title, saved) {
+    saved_under == name and title == new.title and new.asks_for(saved)
+  }
+
   job_name = posting.checked_name("name", name)
   windows = new.checked_windows()
   database.write(request, script, (state, tx) => {
@@ -98,6 +114,8 @@ fn show(_: SignedIn<Text>, request: Request, name: JobName) -> ShownJob {
 }
 
 fn cancel(script: SignedIn<Text>, request: Request, name: JobName) -> Response {
+  claim before State.cancel_job(_, _, cancelled) { cancelled == name }
+
   database.write(request, script, (state, tx) => {
     tx.allow_when_full()
     if not state.cancel_job(tx, name) { fail error.not_found() }

@@ -15,6 +15,19 @@ pub data Job { title: Text, windows: List<PostedWindow> }
 // Where its notice is stored.
 pub fn PostedWindow.key(self) -> (Text, Text) { (@component, @id) }
 
+pub spec fn are_distinct(windows: [PostedWindow]) -> Bool {
+  every later in 0..windows.size {
+    every earlier in 0..later { windows[earlier].key() != windows[later].key() }
+  }
+}
+
 pub fn PostedWindow.is_for(self, window: Window) -> Bool {
   @component == window.component and @notice == window.notice
+}
+
+// Whether these are just the windows that were asked for, in that order.
+pub spec fn are_as_asked(posted: [PostedWindow], asked: [Window]) -> Bool {
+  posted.size == asked.size and every i in 0..asked.size {
+    posted[i].component == asked[i].component and posted[i].notice == asked[i].notice
+  }
 }

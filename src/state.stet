@@ -1,8 +1,10 @@
 // The stored data, and the rules that it follows. Rows are kept in memory, and each change is
 // synced to a log on disk before its response is sent.
+part state_terms
+
 import server/saved_state { Tx }
 import server/store
-import ./job { Job, PostedWindow, Window }
+import ./job { Job, PostedWindow, Window, are_as_asked, are_distinct }
 import ./notice { ComponentName, Notice }
 
 // For each component. This limits the work that one request for a timeline can cause.
@@ -80,15 +82,22 @@ pub fn State.withdraw(edit self, tx: Tx, component: ComponentName, id: Str) -> B
 
 // Announces a job, in place of any that has this name, and returns it as it's saved.
 pub fn State.put_job(edit self, edit tx: Tx, name: Str, title: Str, windows: [Window]) -> Job {
-  claim @follows(old self)
+  claim result.title == title and are_as_asked(result.windows, windows)
   claim @jobs.row(name) == some(result) and @jobs.differs_only_at(old @jobs, name)
+
+  // Its notices are exactly its windows, and no other notice is touched.
+  claim if (old self).owns_just(name, (old self).windows_of(name)) {
+    @owns_just(name, result.windows) and @spares_all_but(old self, name)
+  }
+
+  claim @notices.size() - (old @notices).size()
+    == result.windows.size - (old self).windows_of(name).size
+
+  // Open pages hear of each changed notice, and of a new title.
+  claim @follows(old self)
   claim if (old @jobs).row(name)?.title != some(title) {
     every window in result.windows { @has_marked(old self, window.component) }
   }
-
-  claim result.title == title
-  claim @notices.size() - (old @notices).size()
-    == result.windows.size - (old self).windows_of(name).size
 
   earlier = @jobs.get(name)
   (posted, unmatched) = @match_windows(edit tx, name, earlier?.windows else [], windows)
@@ -112,6 +121,9 @@ pub fn State.cancel_job(edit self, tx: Tx, name: Str) -> Bool {
   claim not @jobs.has(name) and @jobs.differs_only_at(old @jobs, name)
   claim result == (old @jobs).has(name)
   claim result or identical(self, old self)
+  claim if (old self).owns_just(name, (old self).windows_of(name)) {
+    @owns_just(name, []) and @spares_all_but(old self, name)
+  }
 
   job = @jobs.get(name) else return false
   @withdraw_windows(tx, job.windows)
@@ -130,9 +142,15 @@ fn State.match_windows(
 ) -> (List<PostedWindow>, List<PostedWindow>) {
   claim @follows(old self) and identical(@jobs, old @jobs)
   claim @notices.size() - (old @notices).size() == result.0.size + result.1.size - earlier.size
+  claim are_as_asked(result.0, windows)
+  claim @has_only_added_to(old self, name)
+  claim if (old self).owns_just(name, earlier) { @owns_both(name, result.0, result.1) }
 
   var posted = List<PostedWindow>(), unmatched = copy earlier
-  for window in windows {
+  for done, window in windows {
+    invariant are_as_asked(posted, windows[..done])
+    invariant @has_only_added_to(old self, name)
+    invariant if (old self).owns_just(name, earlier) { @owns_both(name, posted, unmatched) }
     invariant @follows(old self) and identical(@jobs, old @jobs)
     invariant @notices.size() - (old @notices).size() == posted.size + unmatched.size - earlier.size
 
@@ -154,10 +172,12 @@ fn State.match_windows(
 fn State.withdraw_windows(edit self, tx: Tx, windows: [PostedWindow]) {
   claim @follows(old self) and identical(@jobs, old @jobs)
   claim @notices.size() == (old @notices).size() - windows.size
+  claim @has_dropped_just(old self, windows)
 
   for done, window in windows {
     invariant @follows(old self) and identical(@jobs, old @jobs)
     invariant @notices.size() == (old @notices).size() - done
+    invariant @has_dropped_just(old self, windows[..done])
 
     spec previous = self
     if not @withdraw(tx, window.component, window.id) { panic("a job's window has a notice") }
@@ -176,48 +196,6 @@ fn State.mark_windows(edit self, windows: [PostedWindow], now: Moment) {
 
     @mark_changed(window.component, now)
   }
-}
-
-spec fn State.windows_of(self, name: Str) -> [PostedWindow] { @jobs.row(name)?.windows else [] }
-
-spec fn State.has_notices(self, component: Str) -> Bool {
-  any id: Text { @notices.has((component, id)) }
-}
-
-proof fn notices_are_counted(state: State) {
-  claim every component: Text {
-    state.has_notices(component) == (state.notices.count_under(component) > 0)
-  }
-}
-
-// Since `before`, the component has been given a new revision, or none if it has no notices.
-spec fn State.has_marked(self, before: State, component: Str) -> Bool {
-  before.last_revision < @last_revision
-    and @revisions.has(component) == @has_notices(component)
-    and if @revisions.row(component) is some(revision) {
-      before.last_revision < revision <= @last_revision
-    }
-}
-
-spec fn State.has_left_alone(self, before: State, component: Str) -> Bool {
-  @revisions.row(component) == before.revisions.row(component) and every id: Text {
-    @notices.row((component, id)) == before.notices.row((component, id))
-  }
-}
-
-// What any run of posts and withdrawals leaves true.
-spec fn State.follows(self, before: State) -> Bool {
-  before.last_revision <= @last_revision
-    and @notices.has_same_origin(before.notices)
-    and @revisions.has_same_origin(before.revisions)
-    and every component: Text {
-      @has_marked(before, component) or @has_left_alone(before, component)
-    }
-}
-
-proof fn follows_on(first: State, second: State, third: State) {
-  require second.follows(first) and third.follows(second)
-  claim third.follows(first)
 }
 
 // Revisions keep up with the clock, since a plain count would give out the same ones again after a
@@ -253,7 +231,12 @@ spec fn State.is_valid(self) -> Bool {
   }
 }
 
-pub proof fn new_state_is_valid() { claim State {}.is_valid() }
+// Each job's notices are exactly its windows, and no notice belongs to a job that isn't there.
+spec fn State.has_whole_jobs(self) -> Bool {
+  every name: Text { @owns_just(name, @windows_of(name)) }
+}
+
+pub proof fn new_state_is_valid() { claim State {}.is_valid() and State {}.has_whole_jobs() }
 
 pub State is saved_state.Stored {
   keeps_members = true
@@ -336,6 +319,8 @@ pub State is saved_state.Stored {
     // Only tests skip proofs, to break a rule on purpose.
     if not tx.skips_proof {
       proved require if before.is_valid() { after.is_valid() }
+      proved require if before.has_whole_jobs() { after.has_whole_jobs() }
+      proved require if before.has_whole_jobs() { is_own }
     }
   }
 }
