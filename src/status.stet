@@ -34,10 +34,35 @@ fn list_components(_: Anyone, request: Request, wanted: Wanted) -> ComponentList
 data Reason { job: Text, title: Text, start: Moment, end: Moment, impact: Impact }
 data Timeline is Json { component: Text, pieces: List<Piece>, reasons: List<Reason> }
 
+// Whether the notice with this key is a job's, and this shows it with that job's present title.
+spec fn Reason.is_from(self, state: State, key: (Text, Text)) -> Bool {
+  state.job_of.row(key) == some(@job)
+    and state.jobs.row(@job)?.title == some(@title)
+    and state.notices.row(key) is some(notice)
+    and (notice.start, notice.end, notice.impact) == (@start, @end, @impact)
+}
+
+// No job's window is left out, and no reason is made up or out of date.
+spec fn are_reasons_for(reasons: [Reason], state: State, component: Str) -> Bool {
+  (every id: Text {
+    if state.job_of.has((component, id)) {
+      any reason in reasons { reason.is_from(state, (component, id)) }
+    }
+  })
+    and every reason in reasons {
+      any key: (Text, Text) { key.0 == component and reason.is_from(state, key) }
+    }
+}
+
 // One for each window that a job has on this component.
 fn reasons_for(state: State, component: Str) -> List<Reason> {
+  claim are_reasons_for(result, state, component)
+
+  rows = state.job_of.all().under(component).to_list()
   var reasons = List<Reason>()
-  for (key, job) in state.job_of.all().under(component).to_list() {
+  for done, (key, job) in rows {
+    invariant reasons.size == done and every i in 0..done { reasons[i].is_from(state, rows[i].0) }
+
     Notice { start, end, impact } = state.notices.get(key) else panic("a job's notice is stored")
     title = state.jobs.read(job, it => copy it.title) else panic("a notice's job is stored")
     reasons.push(Reason { job, title, start, end, impact })
@@ -69,6 +94,7 @@ spec fn Timeline.is_right_for(self, state: State) -> Bool {
 // A timeline is never stored, so it can't disagree with the notices.
 fn timeline_of(state: State, component: Str) -> Timeline {
   claim result.component == component and result.is_right_for(state)
+  claim are_reasons_for(result.reasons, state, component)
 
   // No stored notice is missing from the timeline, or made to look milder than it is.
   claim every id: Text, time: Moment {
