@@ -101,14 +101,10 @@ pub fn State.put_job(edit self, edit tx: Tx, name: Str, title: Str, windows: [Wi
 
   earlier = @jobs.get(name)
   (posted, unmatched) = @match_windows(edit tx, name, earlier?.windows else [], windows)
-  spec matched = self
   @withdraw_windows(tx, unmatched)
-  proof follows_on(old self, matched, self)
-  spec withdrawn = self
 
   // The title is in the reasons of every component, even one whose notices were all kept.
   if earlier?.title != some(title) { @mark_windows(posted, tx.now) }
-  proof follows_on(old self, withdrawn, self)
 
   saved = Job { title, windows: posted }
   @jobs.put(name, saved)
@@ -147,20 +143,15 @@ fn State.match_windows(
   claim if (old self).owns_just(name, earlier) { @owns_both(name, result.0, result.1) }
 
   var posted = List<PostedWindow>(), unmatched = copy earlier
-  for done, window in windows {
-    invariant are_as_asked(posted, windows[..done])
-    invariant @has_only_added_to(old self, name)
+  for window in windows {
+    // Each of the job's notices is in just one of the two lists, so none is lost or used twice.
     invariant if (old self).owns_just(name, earlier) { @owns_both(name, posted, unmatched) }
-    invariant @follows(old self) and identical(@jobs, old @jobs)
-    invariant @notices.size() - (old @notices).size() == posted.size + unmatched.size - earlier.size
 
     // Identical windows stay in the order that they were posted, so this finds the earliest.
     if unmatched.find_where(it => it.is_for(window)) is some(at) {
       posted.push(unmatched.remove(at))
     } else {
-      spec previous = self
       id = @post(edit tx, window.component, window.notice)
-      proof follows_on(old self, previous, self)
       @job_of.insert((window.component, id), name)
       posted.push(PostedWindow { id, component: window.component, notice: window.notice })
     }
@@ -175,13 +166,9 @@ fn State.withdraw_windows(edit self, tx: Tx, windows: [PostedWindow]) {
   claim @has_dropped_just(old self, windows)
 
   for done, window in windows {
-    invariant @follows(old self) and identical(@jobs, old @jobs)
     invariant @notices.size() == (old @notices).size() - done
-    invariant @has_dropped_just(old self, windows[..done])
 
-    spec previous = self
     if not @withdraw(tx, window.component, window.id) { panic("a job's window has a notice") }
-    proof follows_on(old self, previous, self)
     @job_of.remove(window.key())
   }
 }

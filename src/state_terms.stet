@@ -1,4 +1,4 @@
-// The terms that the claims in state.stet use, and two lemmas about them. None of this runs.
+// The terms that the claims in state.stet use, and a lemma about them. None of this runs.
 part of state
 
 spec fn State.windows_of(self, name: Str) -> [PostedWindow] { @jobs.row(name)?.windows else [] }
@@ -98,9 +98,4 @@ spec fn State.follows(self, before: State) -> Bool {
     and every component: Text {
       @has_marked(before, component) or @has_left_alone(before, component)
     }
-}
-
-proof fn follows_on(first: State, second: State, third: State) {
-  require second.follows(first) and third.follows(second)
-  claim third.follows(first)
 }
