@@ -1,7 +1,7 @@
 # Notes
 
 ## Open questions
-None.
+- **Must a repeat of a large job always get the first reply?** Once the board's memory is half full, the store keeps no reply of over 2,000 bytes for an `Idempotency-Key`, which is about a dozen windows. A repeat of such a job still changes nothing, but gets 409 `already_done`, and the script has to read the job.
 
 ## Rules that must always hold
 1. A timeline covers exactly the time that its component's notices cover, and its pieces never overlap.
@@ -39,7 +39,6 @@ None.
 - `/events` may send one event for several changes, or one for a notice that left its timeline as it was.
 - Revisions aren't consecutive, and can go back when a backup is restored. Those given out after a restore are still new, as long as the machine's clock hasn't been set back.
 - An `Idempotency-Key` lasts a day, and belongs to the API key that sent it, so a retry with another API key posts the notice again. A repeat gets the first reply even if its notice has since been withdrawn, or its job changed.
-- Once the board's memory is half full, a job's reply of over 2,000 bytes isn't kept for its `Idempotency-Key`. A repeat still changes nothing, but gets 409 `already_done`.
 - A job's body may take 1 MiB, and any other 64 KiB. A larger one gets 413.
 - One address may have 100 event streams open. The whole board has room for 3 for each MiB of its memory limit, or about a third of its limit on open files if that's fewer. Past that, a new stream waits up to 30 seconds and gets 503, or replaces one from the address that has the most. They all end when the drain does.
 - After five wrong passwords in a row from one address, its logins get 429 until the time in `Retry-After`, even with the right password.

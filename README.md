@@ -1,6 +1,6 @@
 # Maintenance Notice Board
 
-An HTTP service that stores maintenance notices, and merges each component's into one timeline, with the worst impact for each stretch of time. Scripts post notices with a key, and status pages read or watch the timelines.
+An HTTP service that stores maintenance notices, and merges each component's into one timeline, with the worst impact for each stretch of time. Scripts post notices with a key, alone or as a job, and status pages read or watch the timelines.
 
 ## Running it
 
@@ -20,16 +20,20 @@ The last one answers:
 
     {"component":"db","pieces":[
       {"start":"2027-03-02T01:00:00.000Z","end":"2027-03-02T04:00:00.000Z","impact":"degraded"},
-      {"start":"2027-03-02T04:00:00.000Z","end":"2027-03-02T08:00:00.000Z","impact":"outage"}]}
+      {"start":"2027-03-02T04:00:00.000Z","end":"2027-03-02T08:00:00.000Z","impact":"outage"}],"reasons":[]}
 
 | Route | Caller | What it does |
 |-|-|-|
 | `GET /components` | anyone | Lists the components that have notices, each with its `name` and `revision`. If `next` isn't null, pass it as `?from=` for more |
-| `GET /components/NAME/timeline` | anyone | The merged timeline |
+| `GET /components/NAME/timeline` | anyone | The merged timeline's `pieces`, and its `reasons`: the `job`, `title`, `start`, `end` and `impact` of each job's window on it |
 | `GET /events` | anyone | Server-sent events named `changed`, at once and after each change. A page then lists the components, and reads the timelines whose revision differs from the one that it has |
 | `POST /components/NAME/notices` | key | Posts a notice. Its impact is `none`, `degraded`, `partial_outage` or `outage`, from mildest to worst. Send an `Idempotency-Key` header to make a retry safe |
-| `GET /components/NAME/notices` | key | Lists the notices with their ids |
-| `DELETE /components/NAME/notices/ID` | key | Withdraws a notice |
+| `GET /components/NAME/notices` | key | Lists the notices with their ids, and the `job` of each that has one |
+| `DELETE /components/NAME/notices/ID` | key | Withdraws a notice that isn't a job's |
+| `PUT /jobs/NAME` | key | Announces a job (201), or replaces it as a whole (200). It takes an `Idempotency-Key` too |
+| `GET /jobs/NAME` | key | The job's `name`, `title` and `windows`, each with its notice's `id` |
+| `GET /jobs` | key | Lists the `jobs`, each with its `name` and `title`, in pages as for components |
+| `DELETE /jobs/NAME` | key | Cancels a job, which withdraws all of its notices |
 | `POST /login`, `POST /logout` | admin | Starts or ends a session |
 | `POST /keys`, `GET /keys`, `DELETE /keys/ID` | admin | Makes, lists or revokes keys. A key is shown only once |
 | `GET /readyz`, `GET /livez` | anyone | Readiness for the load balancer, and liveness for a supervisor |
@@ -44,12 +48,40 @@ The last one answers:
 
 A page has to open `/events` again whenever it fails. A browser's `EventSource` gives up for good at an error status, such as a load balancer's 502 during a deploy.
 
+## Announcing a job
+A job is a title and up to 200 windows, on any components. Each window becomes a notice, and they're all posted, changed or withdrawn at once. **A job's title and name are public,** since anyone can read them in a timeline's `reasons`.
+
+Announce a job:
+
+    curl -X PUT $board/jobs/switch-7 --oauth2-bearer "$key" --json '{"title": "Core switch upgrade", "windows": [
+      {"component": "db", "start": "2027-03-02T04:00:00Z", "end": "2027-03-02T08:00:00Z", "impact": "outage"},
+      {"component": "gateway", "start": "2027-03-02T04:00:00Z", "end": "2027-03-02T05:00:00Z", "impact": "partial_outage"}]}'
+
+To extend it, send all of it again. The `db` window gets a new notice, and `gateway` keeps the one that it has:
+
+    curl -X PUT $board/jobs/switch-7 --oauth2-bearer "$key" --json '{"title": "Core switch upgrade", "windows": [
+      {"component": "db", "start": "2027-03-02T04:00:00Z", "end": "2027-03-02T09:00:00Z", "impact": "outage"},
+      {"component": "gateway", "start": "2027-03-02T04:00:00Z", "end": "2027-03-02T05:00:00Z", "impact": "partial_outage"}]}'
+
+The timeline of `db` now says why it's down:
+
+    "reasons":[{"job":"switch-7","title":"Core switch upgrade",
+      "start":"2027-03-02T04:00:00.000Z","end":"2027-03-02T09:00:00.000Z","impact":"outage"}]
+
+Cancel it:
+
+    curl -X DELETE $board/jobs/switch-7 --oauth2-bearer "$key"
+
+A refused job changes nothing. A 400 names the `field`, and a 409 the `component` that would have too many notices.
+
 ## Stopping and deploying
 On SIGTERM or SIGINT (Ctrl-C), `/readyz` answers 503 at once, and everything else works as usual for the drain time. The board then stops taking requests, gives running ones up to 9 more seconds, and exits. SIGHUP or a second Ctrl-C ends it at once, even during the drain. Have your supervisor wait 30 seconds before it kills the board, where Docker by default waits 10.
 
 A deploy has a gap. Only one process can have the data open, so the new board starts after the old one exits, and nobody answers in between. The load balancer also has no ready board during the drain before that. Don't close the gap with `STET_TAKE_OVER` or `STET_LINGER=0`, since both turn the drain off.
 
 Once the board has started with `ADMIN_PASSWORD`, its data has a field, `admin_hash`, that earlier releases don't know. They refuse to start on it, and their log says how to drop the field, which loses nothing else. On data from those releases, the first start with `ADMIN_PASSWORD` ends the admin's sessions, even if the password is the same.
+
+Releases from before jobs refuse to start on data that has one. Their log says how to drop the jobs, which leaves each window as a notice by itself.
 
 ## Changing the admin
 The board does what its settings say as it starts, or refuses to start. An empty setting counts as unset.
@@ -66,29 +98,32 @@ Anything else is refused: a password that's under 8 characters or too common, a 
 **If the admin's password leaks:**
 1. Restart with a new `ADMIN_PASSWORD`, along with the admin's name or a new one. Replace the old password wherever your settings are kept, since starting with it under the current name would bring it back. Restoring a backup brings back the admin and the keys of its time too, so start it with the new settings.
 2. Log in and look through `GET /keys`. Keys outlast a change of admin or of password, so any that the thief made still work. Revoke each one that you don't recognize with `DELETE /keys/ID`.
-3. Look through the notices, since a key can post or withdraw any of them.
+3. Look through the notices and the jobs, since a key can change any of them.
 
 ## What's proved
 - **The merge.** For any notices, in any order, the merged pieces are in order, don't overlap and cover exactly the union of the notices. Each has the worst impact of the notices that cover it, and two that touch have different impacts. An outage is shown just when one was announced. Merging never panics.
-- **The timeline route.** Any timeline that it returns is that merge of all of the named component's notices, and no others, as they were stored during the request. So no stored notice is left out, or shown as milder than it is. That it does answer, and its JSON, are only tested.
-- **Posting and withdrawing.** The notice that a post saves is the one that was sent, under the component in its path, and the one that a withdrawal removes is the one in its path. Each of those steps leaves every other notice alone. No route edits a notice, and no change lowers the number of notices by more than one. That a valid request is carried out, once, and that nothing else adds or removes a notice is only tested, and so is the reply.
+- **The timeline route.** Any timeline that it returns has the pieces of that merge of all of the named component's notices, and no others, as they were stored during the request. So no stored notice is left out, or shown as milder than it is. That it does answer, and its JSON, are only tested.
+- **Posting and withdrawing.** The notice that a post saves is the one that was sent, under the component in its path, and the one that a withdrawal removes is the one in its path. Each of those steps leaves every other notice alone. No route edits a notice, and no change lowers the number of notices by more than one unless it changes a job. That a valid request is carried out, once, and that nothing else adds or removes a notice is only tested, and so is the reply.
+- **Jobs.** The job that a put saves has the name, the title and the windows that were sent, in their order, and the one that a cancellation removes is the one in its path. After every change, each job has exactly one notice for each of its windows, just like it, and no notice belongs to a job that's gone. A change to a job adds, removes or alters no notice that isn't that job's. The proofs start from a board with no jobs, as all earlier data is. Which windows keep their ids, that a valid request is carried out, and the replies are only tested.
+- **Reasons.** Every notice that a job has on the component is shown in the timeline's reasons, with that job's present title, and every reason comes from such a notice. Their order, and that identical windows get one each, are only tested.
 - **The list of components.** On a board that started empty, the stored list has just the components that have notices, after every change. Sending it a page at a time is only tested.
-- **Revisions.** Every change to a component's notices raises the number that open pages watch, and gives the component a new revision if it still has notices. No change sets a revision back or gives a component one that it had before. Telling the pages is only tested, and so is what happens after a backup is restored.
+- **Revisions.** Every change to a component's notices raises the number that open pages watch, and gives the component a new revision if it still has notices. So does a new title, for each of the job's components. No change sets a revision back or gives a component one that it had before. Telling the pages is only tested, and so are that other components keep their revisions, and what happens after a backup is restored.
 
 All but the first rely on the store doing what its library says. They begin once a request has been parsed, and end before the reply is written or a change reaches the disk.
 
 The compiler also checks the limits in package.stet: only the code for startup, signing in and the admin's routes reads the stored keys and passwords, no change skips its proofs, and only the startup code may call the store's bulk removals.
 
 ## What's checked as it runs
-Nothing is saved if anyone but a key changed a notice, or if a component would go over its limit. These two aren't proved. A notice always ends after it starts. The proved rules about edits, removals, the list and revisions are checked at each change too.
+Nothing is saved if anyone but a key changed a notice or a job, or if a component would go over its limit. These two aren't proved. A notice always ends after it starts. The proved rules about edits, removals, a job's leaving other notices alone, the list and revisions are checked at each change too.
 
 ## What's only tested
-- The routes' paths, statuses and JSON, and which names and times are accepted. Generated posts, withdrawals, power failures, deploys and restored backups are compared with a plain list of notices.
+- The routes' paths, statuses and JSON, and which names, titles and times are accepted. Generated posts, withdrawals, jobs, power failures, deploys and restored backups are compared with a plain list of notices.
 - Readiness fails before the first request is refused, and requests in between are answered.
 - An accepted notice or withdrawal survives crashes, power failures and disk faults, and a retry doesn't post a notice twice.
+- A job is announced, replaced or cancelled whole or not at all, through those same faults. While scripts race for one job, a timeline shows just one version of it.
 - Each route is open to just the callers in the table above. A missing, forged or revoked key is refused, even if it's revoked while its request is arriving.
 - After any run of starts, only the admin and the password that were last accepted log in, and only their sessions work. A refused start changes no access and loses no notice, and one that's cut short by a crash or a disk fault takes effect in full or not at all. The password is never saved or logged.
 - A key is never saved or logged, and no reply to a reader or a script gives away that another key was made, or its label. How long a reply takes isn't compared.
-- Open pages end up with the latest timelines. When they fill the board's room for streams, every other route still answers.
-- The limits on keys, event streams and the component list's pages, at and just past each.
-- The built program handles a component with the most notices that it may have, through a race for the last place, a kill, a change of password and a drain.
+- Open pages end up with the latest timelines and titles. When they fill the board's room for streams, every other route still answers.
+- The limits on keys, event streams, a job's windows and the pages of components and jobs, at and just past each.
+- The built program handles a component with the most notices that it may have, through a race for the last place, a kill, a change of password and a drain. It also serves the most reasons that a timeline can have, and cancels a job when its memory is full.
