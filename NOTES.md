@@ -1,13 +1,13 @@
 # Notes
 
 ## Open questions
-- **Must a repeat of a large job always get the first reply?** Once the board's memory is half full, the store keeps no reply of over 2,000 bytes for an `Idempotency-Key`, which is about a dozen windows. A repeat of such a job still changes nothing, but gets 409 `already_done`, and the script has to read the job.
+- **Should a clearing take a job's past windows too?** It was asked to withdraw every past notice of its component, but taking one of a job's would break rule 14. So it leaves those, and doesn't count them in `withdrawn`. They still take up room, and a component that's full of them stays full until the jobs are replaced or cancelled. The other way is to have a clearing shorten jobs, which would change rules 14 and 15.
 
 ## Rules that must always hold
 1. A timeline covers exactly the time that its component's notices cover, and its pieces never overlap.
 2. Each piece shows the worst impact announced for its time, so an outage is never hidden or made up.
 3. Two pieces that touch never have the same impact.
-4. A notice that the board accepted stays until someone withdraws it, through any deploy or crash. Notices are withdrawn one at a time, except that a request may withdraw several that belong to one job.
+4. A notice that the board accepted stays until someone withdraws it, through any deploy or crash. Notices are withdrawn one at a time, except that a request may withdraw several that belong to one job, and a clearing may withdraw several past notices of one component.
 5. Nobody posts or withdraws a notice, or changes a job, without a working key.
 6. An open status page is never left with an old timeline, title or window.
 7. When it's told to stop, the board says that it isn't ready before it turns anyone away, and answers everyone in between.
@@ -19,6 +19,8 @@
 13. A start that's refused changes nobody's access, and loses no notice.
 14. A job is announced whole or not at all. Its notices are exactly its windows, through any refusal, race or crash, and no reply shows part of a change.
 15. Changing or cancelling a job never adds, removes or alters a notice that isn't that job's.
+16. A clearing never changes a timeline from its `before` onward, and never touches another component's notices.
+17. A clearing takes effect in full or not at all, through any refusal, race or crash.
 
 ## Other rules
 - A notice or a piece includes its start and not its end, so an empty one is refused.
@@ -31,14 +33,16 @@
 - A job has 1 to 200 windows, which may overlap, repeat or share a component. A 400 counts them from 0, as in `windows[1].end`.
 - When a job is replaced, a window with the same component, instants and impact keeps its notice, with its id and its place in the component's list. Of identical windows, the earliest keep theirs. The job's other notices are withdrawn, and the new ones are posted in the order sent.
 - Withdrawing a job's notice by itself gets 409, naming the job.
+- A clearing withdraws each notice of its component that ends at or before `before`, whatever its impact, unless it's a job's. The others stay whole, with their ids and their places in the list.
+- A clearing's `before` is read as a notice's times are, and may equal the board's clock. One that's later, missing or invalid gets 400.
 - A timeline has a reason for each window that a job has on its component, even one that a worse impact hides. They're ordered by start, then job name, then end, then mildest impact first.
-- A component gets a new revision just when its notices or reasons change. So sending a job again changes none, even with its windows in another order.
+- A component gets a new revision just when its notices or reasons change. So sending a job again changes none, even with its windows in another order, and nor does a clearing that withdraws nothing.
 - Past notices don't expire. A timeline includes them until they're withdrawn.
 - A component may have 10,000 notices, past ones included, and the team 1,000 keys. One more gets 409, even if it's an outage. A job's windows count, and the limit is judged on the result, so a job on a full component can still move.
-- Components and jobs aren't limited. If they fill the board's memory, every post gets 507 until notices are withdrawn, and so does a job that's new or takes more room. Cancelling a job still works.
+- Components and jobs aren't limited. If they fill the board's memory, every post gets 507 until notices are withdrawn, and so does a job that's new or takes more room. Cancelling a job and clearing still work.
 - `/events` may send one event for several changes, or one for a notice that left its timeline as it was.
 - Revisions aren't consecutive, and can go back when a backup is restored. Those given out after a restore are still new, as long as the machine's clock hasn't been set back.
-- An `Idempotency-Key` lasts a day, and belongs to the API key that sent it, so a retry with another API key posts the notice again. A repeat gets the first reply even if its notice has since been withdrawn, or its job changed.
+- An `Idempotency-Key` lasts a day, and belongs to the API key that sent it, so a retry with another API key posts the notice again. A repeat gets the first reply even if its notice has since been withdrawn, or its job changed. But if the board's memory was half full and that reply was over 2,000 bytes, which is about a dozen windows, the repeat gets 409 `already_done`. It changes nothing either way.
 - A job's body may take 1 MiB, and any other 64 KiB. A larger one gets 413.
 - One address may have 100 event streams open. The whole board has room for 3 for each MiB of its memory limit, or about a third of its limit on open files if that's fewer. Past that, a new stream waits up to 30 seconds and gets 503, or replaces one from the address that has the most. They all end when the drain does.
 - After five wrong passwords in a row from one address, its logins get 429 until the time in `Retry-After`, even with the right password.
