@@ -67,6 +67,7 @@ table caller_of(route: Str) -> Caller? {
   "POST /components/:component/notices"       => :script
   "GET /components/:component/notices"        => :script
   "DELETE /components/:component/notices/:id" => :script
+  "POST /components/:component/clear"         => :script
   "PUT /jobs/:name"                           => :script
   "GET /jobs"                                 => :script
   "GET /jobs/:name"                           => :script

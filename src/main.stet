@@ -24,11 +24,14 @@ const drain_time = 20s
 // Only these routes post and withdraw, and their own claims say which notices.
 claim never uses State.post except [posting.post, State.put_job]
 claim never uses State.withdraw except [posting.withdraw, State.put_job, State.cancel_job]
+claim never uses State.clear except [posting.clear]
 claim never uses State.put_job except [announcing.put]
 claim never uses State.cancel_job except [announcing.cancel]
 
 // An accepted notice stays until it's withdrawn, so no other code removes one.
-claim before store.Table<(Text, Text), Notice>.remove(_, _) inside State.withdraw { true }
+claim before store.Table<(Text, Text), Notice>.remove(_, _) inside State.withdraw, State.clear {
+  true
+}
 
 fn add_routes(edit router: http.Router<Text>) {
   admin.add_routes(edit router)

@@ -7,7 +7,7 @@ import server/scenarios {
 }
 import ./scenes {
   as_admin, at_hour, list_of, new_script, open_page, pieces_of, post, window, with_board, withdraw,
-  put_job, window_on,
+  put_job, window_on, clear, past,
 }
 
 with scenarios
@@ -229,6 +229,9 @@ test "no sequence of requests breaks a rule" (seed: request_search.Seed) {
     script = new_script()
     _ = post(script, name, window(1, 3, "degraded"))
     _ = withdraw(script, name, post(script, name, window(2, 4, "outage")))
+    _ = post(script, name, past(window(1, 3, "outage")))
+    _ = clear(script, name, past(at_hour(3)))
+    _ = post(script, name, past(window(1, 3, "outage")))
     _ = put_job(script, name, "Upgrade", [window_on(name, 2, 5, "outage")])
     Customer { people: [as_admin(), script] }
   })

@@ -12,6 +12,7 @@ pub fn add_routes(edit router: http.Router<Text>) {
     group.write("POST /components/:component/notices", post)
     group.read("GET /components/:component/notices", list)
     group.write("DELETE /components/:component/notices/:id", withdraw)
+    group.write("POST /components/:component/clear", clear)
   })
 }
 
@@ -99,5 +100,26 @@ fn withdraw(
 
     if not state.withdraw(tx, component, id) { fail error.not_found() }
     http.empty(204)
+  })
+}
+
+data Clearing is Json { before: Timestamp }
+data Cleared is Json { withdrawn: Int }
+
+fn clear(
+  script: SignedIn<Text>,
+  request: Request,
+  component: ComponentName,
+  clearing: Clearing,
+) -> Response {
+  cutoff = clearing.before.moment()
+  database.write(request, script, (state, tx) => {
+    // tx.now is in whole milliseconds, so the exact present may be a little later than it.
+    if cutoff.ms() > tx.now.ms() {
+      fail error.with_field(error.bad_request("must not be later than the board's clock"), "before")
+    }
+
+    tx.allow_when_full()
+    http.json_of(200, Cleared { withdrawn: state.clear(tx, component, cutoff) })
   })
 }

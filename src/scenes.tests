@@ -31,12 +31,19 @@ pub fn window(from: Int, to: Int, impact: Str) -> Text {
   json.object().put("start", at_hour(from)).put("end", at_hour(to)).put("impact", impact).finish()
 }
 
+// That day is still to come when a scene starts. This moves its times back a year.
+pub fn past(text: Str) -> Text { text.replace("2027-03-02", "2026-03-02") }
+
 pub fn post(script: TestClient, component: Str, body: Str) -> Reply {
   script.post("/components/{component}/notices", body)
 }
 
 pub fn withdraw(script: TestClient, component: Str, posted: Reply) -> Reply {
   script.delete("/components/{component}/notices/{posted.text_at("id")}")
+}
+
+pub fn clear(script: TestClient, component: Str, before: Str) -> Reply {
+  script.post("/components/{component}/clear", json.object().put("before", before).finish())
 }
 
 pub fn pieces_of(component: Str) -> Text {

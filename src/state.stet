@@ -80,6 +80,21 @@ pub fn State.withdraw(edit self, tx: Tx, component: ComponentName, id: Str) -> B
   true
 }
 
+// Withdraws the component's notices that have ended by `cutoff`, and returns how many. It leaves
+// those of jobs, since a job's notices have to be exactly its windows.
+pub fn State.clear(edit self, tx: Tx, component: ComponentName, cutoff: Moment) -> Int {
+  var withdrawn = 0
+  for (key, notice) in @notices.all().under(component).to_list() {
+    if notice.end <= cutoff and not @job_of.has(key) {
+      @notices.remove(key)
+      withdrawn += 1
+    }
+  }
+
+  if withdrawn > 0 { @mark_changed(component, tx.now) }
+  withdrawn
+}
+
 // Announces a job, in place of any that has this name, and returns it as it's saved.
 pub fn State.put_job(edit self, edit tx: Tx, name: Str, title: Str, windows: [Window]) -> Job {
   claim result.title == title and are_as_asked(result.windows, windows)
@@ -209,6 +224,26 @@ fn State.lists_rightly(self, component: Str) -> Bool {
   @revisions.has(component) == (@notices.count_under(component) > 0)
 }
 
+// Those whose notices have changed since `before`. During a change, counting a component's notices
+// visits each one that was added or removed, so a rule can't afford to count for each of those.
+fn State.changed_components(self, before: State) -> Set<Text> {
+  var changed = Set<Text>()
+  _ = @notices.all_changes(before.notices, ((component, _), _, _) => {
+    changed.add(component)
+    true
+  })
+
+  changed
+}
+
+// Whether each notice that has changed since `before` was past, was no job's, and is gone.
+fn State.has_lost_only_past(self, before: State, now: Moment) -> Bool {
+  @notices.all_changes(before.notices, (key, was, saved) => {
+    notice = was else return false
+    saved is none and notice.end.ms() <= now.ms() and not before.job_of.has(key)
+  })
+}
+
 // The components that are listed are those that have notices, and the next revision is new to all
 // of them. Unlike a rule, this is also about the components that a change doesn't touch.
 spec fn State.is_valid(self) -> Bool {
@@ -247,11 +282,16 @@ pub State is saved_state.Stored {
 
     // The claims in main.stet cover calls of `remove`. This also covers replacing the whole table.
     is_one_at_most = notices.size() >= before.notices.size() - 1
-    kept_one_at_most =
-      tx.keeps_rule("notices are removed one at a time", is_one_at_most or jobs_changed)
+    changed = after.changed_components(before)
+    is_clearing = changed.size == 1 and after.has_lost_only_past(before, tx.now)
+    kept_one_at_most = tx.keeps_rule(
+      "notices are removed one at a time",
+      is_one_at_most or jobs_changed or is_clearing,
+    )
+
     proved require kept_one_at_most
 
-    // This limits the exception above to the notices of one job.
+    // This limits the exception for jobs to the notices of one job.
     is_own = jobs.all_changes(before.jobs, (name, _, _) => {
       notices.all_changes(before.notices, (key, was, _) => {
         (if was is none { job_of.get(key) } else { before.job_of.get(key) }) == some(name)
@@ -262,7 +302,7 @@ pub State is saved_state.Stored {
 
     proof notices_are_counted(after)
     is_marked = before.last_revision <= last_revision
-      and notices.all_changes(before.notices, (key, _, _) => after.has_renewed(before, key.0))
+      and changed.all(component => after.has_renewed(before, component))
 
     kept_marked = tx.keeps_rule("a changed component gets a new revision", is_marked)
     proved require kept_marked
@@ -286,7 +326,7 @@ pub State is saved_state.Stored {
     proved require kept_fresh
 
     // A change to either table can break this, so it looks at the changed rows of both.
-    notices_agree = notices.all_changes(before.notices, (key, _, _) => after.lists_rightly(key.0))
+    notices_agree = changed.all(component => after.lists_rightly(component))
     revisions_agree =
       revisions.all_changes(before.revisions, (key, _, _) => after.lists_rightly(key))
     is_listed = notices_agree and revisions_agree

@@ -55,6 +55,34 @@ test "not even a key removes several notices at once" {
   expect broken == "notices are removed one at a time"
 }
 
+test "several notices may go at once only if they're past, one component's and no job's" {
+  var before = State {}, tx = saved_state.fake_tx("key:1", outage.end)
+  for component in ["cache", "db"] {
+    for id in ["1", "2", "3"] { before.notices.insert((component, id), outage) }
+    before.mark_changed(component, tx.now)
+  }
+
+  before.notices.insert(("db", "running"), Notice { ..outage, end: outage.end + 1ms })
+  put(edit before, edit tx, "a", ["db"])
+
+  var after = copy before
+  for id in ["1", "2", "3"] { _ = after.withdraw(tx, "db", id) }
+  other = each(0..7)
+  match other {
+    1 => _ = after.withdraw(tx, "db", "running")
+    2 => _ = after.withdraw(tx, "cache", "1")
+    3 => _ = after.clear(tx, "cache", tx.now)
+    4 => after.withdraw_windows(tx, before.jobs.get("a")?.windows else [])
+    5 => _ = after.post(edit tx, "db", outage)
+    6 => after.notices = store.Table()
+    else => {}
+  }
+
+  saved_state.run_rules(before, after, edit tx)
+  expect tx.broken_rule.map(name => "{name}")
+    == if other == 0 { none } else { some("notices are removed one at a time") }
+}
+
 test "a changed component gets a new revision" {
   // The component's own revision and the last one, of which at least one is wrong.
   (revision, last_revision) = each((1, 2), (1, 3), (2, 3), (3, 2), (4, 3))
