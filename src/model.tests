@@ -1,9 +1,10 @@
 // Runs generated actions on the real server and on a plain list of notices, and compares them.
 import json
-import server/scenarios { TestClient, anonymous, power_loss, send_sigterm, start }
+import time
+import server/scenarios { TestClient, anonymous, move_clock, power_loss, send_sigterm, start }
 import ./scenes {
   back_up, ids_in, list_of, new_script, open_page, pieces_of, post, put_job, reason, reasons_of,
-  revisions, window, window_on, with_board,
+  revisions, window, window_on, with_board, at_hour, clear,
 }
 
 with scenarios
@@ -21,6 +22,10 @@ type Hour = Int where 0 <= it < 6
 type Hours = Int where 1 <= it <= 4
 data Booking { component: Component, from: Hour, hours: Hours, severity: Severity }
 
+// The board's clock is set to half past this hour, so that some notices are past and some aren't.
+const present_hour = 7
+type Cutoff = Int where 0 <= it < 10
+
 type JobNumber = Int where 0 <= it < 2
 type TitleNumber = Int where 0 <= it < 2
 
@@ -33,6 +38,7 @@ type Picks = List<Pick> where it.size <= 5
 type Action =
   | post(Booking)
   | withdraw(component: Component, nth: u8)
+  | clear(component: Component, before: Cutoff)
   | put_job(job: JobNumber, title: TitleNumber, picks: Picks)
   | cancel(job: JobNumber)
   | lose_power
@@ -122,6 +128,22 @@ fn try_withdrawing(script: TestClient, component: Component, edit posted: Posted
 
   expect reply.status() == if is_there { 204 } else { 404 }
   if is_there { posted.is_withdrawn = true }
+}
+
+fn try_clearing(script: TestClient, edit model: Model, component: Component, before: Cutoff) {
+  reply = clear(script, components[component], at_hour(before))
+  if before > present_hour {
+    expect reply.status() == 400 and reply.text_at("field") == "before"
+    return
+  }
+
+  ended = model.standing(component)
+    .filter(it => it.job is none and it.booking.from + it.booking.hours <= before)
+
+  expect reply.status() == 200 and reply.int_at("withdrawn") == ended.size
+  for edit posted in model.notices {
+    if ended.has(posted) { posted.is_withdrawn = true }
+  }
 }
 
 fn try_putting(script: TestClient, edit model: Model, name: Text, title: Text, picks: [Pick]) {
@@ -223,6 +245,8 @@ fn check_renewals(before: Model, revisions_before: Map<Text, Int>, after: Model)
 test "the board and an open page agree with a plain list of notices" (actions: Actions) {
   set_time_limit(5m)
   with_board(() => {
+    present = time.parse(at_hour(present_hour)) else panic("it's a time")
+    move_clock(present + 30m - Clock.now())
     script = new_script()
     var model = Model {}, page = open_page()
     var backups = List<(scenes.Backup, Model)>()
@@ -235,6 +259,7 @@ test "the board and an open page agree with a plain list of notices" (actions: A
         :withdraw(component, nth) => if not model.notices.is_empty() {
           try_withdrawing(script, component, edit model.notices[Int(nth) % model.notices.size])
         }
+        :clear(component, hour) => try_clearing(script, edit model, component, hour)
         :put_job(job, title, picks) =>
           try_putting(script, edit model, job_names[job], titles[title], picks)
         :cancel(job) => try_cancelling(script, edit model, job_names[job])
