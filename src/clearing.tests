@@ -1,9 +1,12 @@
 // Scenes of clearing a component's past notices.
 import json
-import server/scenarios { Reply, TestClient, anonymous, kill, main_host, move_clock, start }
+import tasks
+import server/scenarios {
+  Reply, TestClient, anonymous, kill, main_host, move_clock, power_loss, start,
+}
 import ./scenes {
-  as_admin, at_hour, clear, list_of, new_script, notice_ids, past, pieces_of, post, put_job,
-  reasons_of, revisions, window, window_on, with_board, withdraw,
+  as_admin, at_hour, clear, list_of, new_script, notice_ids, open_page, past, pieces_of, post,
+  put_job, reasons_of, revisions, window, window_on, with_board, withdraw,
 }
 
 with scenarios
@@ -158,5 +161,68 @@ test "a clearing makes room on a full component" {
     expect count_cleared(script, "db", past(at_hour(3))) == 9_999
     expect pieces_of("db") == list_of([past_window(1, 4, "outage")])
     expect post(script, "db", past_window(5, 6, "outage")).status() == 201
+  })
+}
+
+// This runs many times, with a crash, a power loss or a disk fault at each write and sync in turn.
+test "whatever fails, a clearing takes effect in full or not at all" {
+  set_time_limit(5m)
+  with_script(script => {
+    ids = [3, 8, 6, 2].map(end => post(script, "db", past_window(1, end, "outage")).text_at("id"))
+    other = post(script, "gateway", past_window(1, 2, "none"))
+    before = revisions()
+
+    retrying = script.with_header("idempotency-key", "clear")
+    reply = simulate(() => clear(retrying, "db", past(at_hour(6))))
+    power_loss()
+    start([])
+    if notice_ids(script, "db") == ids[..] {
+      expect reply.end is not :status(200) and revisions() == before
+    } else {
+      expect notice_ids(script, "db") == [ids[1]] and revisions()["db"] > before["db"]
+    }
+
+    expect count_cleared(retrying, "db", past(at_hour(6))) == 3
+    expect notice_ids(script, "db") == [ids[1]]
+    expect notice_ids(script, "gateway") == [other.text_at("id")]
+  })
+}
+
+test "a repeat with the same Idempotency-Key gets the first count, and withdraws nothing more" {
+  with_script(script => {
+    retrying = script.with_header("idempotency-key", "clear")
+    for _ in 0..2 { _ = post(script, "db", past_window(1, 2, "outage")) }
+    expect count_cleared(retrying, "db", past(at_hour(6))) == 2
+    later = post(script, "db", past_window(1, 2, "outage"))
+    expect count_cleared(retrying, "db", past(at_hour(6))) == 2
+    expect notice_ids(script, "db") == [later.text_at("id")]
+  })
+}
+
+test "when scripts race to clear, each notice goes once, and readers see all or none of it" {
+  set_time_limit(5m)
+  with_script(script => {
+    windows = [1, 3, 5].map(hour => past_window(hour, hour + 1, "outage"))
+    _ = windows.map(body => post(script, "db", body))
+    hidden = post(script, "db", past_window(1, 2, "none"))
+    var page = open_page()
+
+    (cutoff, running) = (past(at_hour(6)), past_window(6, 8, "degraded"))
+    (counts, (withdrawal, posted), seen) = simulate(only: [], () => {
+      tasks.all(
+        () => tasks.map_index(2, _ => count_cleared(script, "db", cutoff)),
+        () => tasks.all(
+          () => withdraw(script, "db", hidden).status(),
+          () => post(script, "db", running),
+        ),
+        () => tasks.map_index(2, _ => pieces_of("db")),
+      )
+    })
+
+    expect (withdrawal, counts.sorted()) is (204, [0, 3]) | (404, [0, 4])
+    whole: List<Text> = [list_of(windows), list_of(windows + [running]), "[]", list_of([running])]
+    expect seen.all(pieces => whole.has(pieces))
+    expect notice_ids(script, "db") == [posted.text_at("id")]
+    expect page.shown() == [("db", list_of([running]))]
   })
 }
