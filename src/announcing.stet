@@ -6,6 +6,7 @@ import time { Timestamp }
 import server/http { Request, Response, SignedIn }
 import server/verbs { Verbs }
 import ./job { Job, JobName, Window }
+import ./memory
 import ./notice { Impact, Notice }
 import ./posting
 import ./state { database, State }
@@ -77,8 +78,9 @@ fn put(script: SignedIn<Text>, request: Request, name: Str, new: NewJob) -> Resp
 
   job_name = posting.checked_name("name", name)
   windows = new.checked_windows()
+  is_full = memory.is_full()
   database.write(request, script, (state, tx) => {
-    is_new = not state.jobs.has(job_name)
+    earlier_size = state.jobs.read(job_name, it => it.text_size())
     saved = state.put_job(edit tx, job_name, new.title, windows)
 
     // The limit is judged on the result. A 409 discards the edits.
@@ -87,7 +89,8 @@ fn put(script: SignedIn<Text>, request: Request, name: Str, new: NewJob) -> Resp
       return posting.conflict("component", window.component, message)
     }
 
-    http.json_of(if is_new { 201 } else { 200 }, ShownJob(job_name, saved))
+    if is_full and saved.text_size() > (earlier_size else 0) { fail memory.no_room() }
+    http.json_of(if earlier_size is none { 201 } else { 200 }, ShownJob(job_name, saved))
   })
 }
 

@@ -12,6 +12,11 @@ pub data PostedWindow { id: Text, component: ComponentName, notice: Notice }
 // Its windows are in the order that they were sent.
 pub data Job { title: Text, windows: List<PostedWindow> }
 
+// A rough measure of the memory that it takes.
+pub fn Job.text_size(self) -> Int {
+  @title.size + @windows.sum(window => window.id.size + window.component.size)
+}
+
 // Where its notice is stored.
 pub fn PostedWindow.key(self) -> (Text, Text) { (@component, @id) }
 

@@ -4,6 +4,7 @@ import json { Json }
 import time { Timestamp }
 import server/http { Created, Reply, Request, Response, SignedIn }
 import server/verbs { Verbs }
+import ./memory
 import ./notice { ComponentName, Impact, Notice }
 import ./state { database, State }
 
@@ -64,7 +65,9 @@ fn post(script: SignedIn<Text>, request: Request, component: Str, new: NewNotice
 
   name = checked_name("component", component)
   notice = new.checked("end")
+  is_full = memory.is_full()
   database.write(request, script, (state, tx) => {
+    if is_full { fail memory.no_room() }
     id = state.post(edit tx, name, notice)
     Created(PostedNotice(id, notice)).respond()
   })

@@ -84,8 +84,10 @@ pub fn State.withdraw(edit self, tx: Tx, component: ComponentName, id: Str) -> B
 // those of jobs, since a job's notices have to be exactly its windows.
 pub fn State.clear(edit self, tx: Tx, component: ComponentName, cutoff: Moment) -> Int {
   var withdrawn = 0
-  for (key, notice) in @notices.all().under(component).to_list() {
-    if notice.end <= cutoff and not @job_of.has(key) {
+  stored = copy @notices  // This shares the rows, where a list of them would take megabytes.
+  for row in stored.all().under(component) {
+    key = row.key()
+    if row.value().end <= cutoff and not @job_of.has(key) {
       @notices.remove(key)
       withdrawn += 1
     }

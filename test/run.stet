@@ -14,6 +14,8 @@ data Timeline is Json { pieces: List<Window>, reasons: List<Reason> }
 data JobWindow { component: Text, start: Moment, end: Moment, impact: Text }
 data Job is Json { title: Text, windows: List<JobWindow> }
 data NoticeList is Json { notices: List<Window> }
+data Clearing is Json { before: Moment }
+data Cleared is Json { withdrawn: Int }
 
 const first_password: Setting = "a long password"
 const changed_password: Setting = "a changed long phrase"
@@ -57,9 +59,9 @@ fn status_of(api: web.Client, path: Url, request: web.Request = web.Request {}) 
   response.status
 }
 
-fn post(script: web.Client, notice: Window) -> u16? {
-  body = json.encode(notice)
-  status_of(script, "/components/db/notices", web.Request { method: "POST", body: :json(body) })
+fn post(script: web.Client, notice: Window, component: Str = "db") -> u16? {
+  request = web.Request { method: "POST", body: :json(json.encode(notice)) }
+  status_of(script, "/components/{component}/notices", request)
 }
 
 // One long notice with an outage in every other minute makes the most pieces that there can be.
@@ -173,6 +175,37 @@ fn check_full_memory(script: web.Client) {
   if listed.notices.size != number - 101 { panic("the notices aren't the jobs' windows") }
 }
 
+const cleared_component = "z".repeat(100)
+
+// Prepares the largest clearing, which takes the most notices that the longest name can have.
+fn fill_with_past(script: web.Client) {
+  statuses = tasks.map_index(most_notices, max_tasks: 64, minute => {
+    post(script, window(minute, minute + 1, "outage"), cleared_component)
+  })
+
+  if not statuses.all(status => status == 201) { panic("a notice was refused") }
+}
+
+fn check_clearing_when_full(script: web.Client) {
+  // This takes up whatever room is left.
+  var number = 0
+  loop {
+    status = post(script, window(0, 1, "outage"), longest_name(1_000 + number))
+    if status == 507 { break }
+    if status != 201 { panic("a notice was refused while there was room") }
+    number += 1
+  }
+
+  if put_job(script, 101, i => longest_name(200 - i)) != 200 { panic("a job couldn't move") }
+  if put_job(script, 99, _ => "db-2") != 507 { panic("a full board took a new job") }
+
+  body = json.encode(Clearing { before: Clock.now() })
+  for (component, count) in [("unused", 0), (cleared_component[..], most_notices)] {
+    cleared = script.post_json<Cleared>("/components/{component}/clear", body)
+    if cleared.withdrawn != count { panic("a full board didn't clear a component") }
+  }
+}
+
 fn main() {
   url = settings.url("URL") else panic("URL isn't set")
   var board = start_board(first_password)
@@ -198,6 +231,13 @@ fn main() {
 
   board = start_board(changed_password, memory: "128M")
   check_most_reasons(script, reader)
+  fill_with_past(script)
   check_full_memory(script)
+  check_clearing_when_full(script)
+  _ = exec.stop(board, :kill, 0s)
+
+  board = start_board(changed_password)
+  listed = script.get_json<NoticeList>("/components/{cleared_component}/notices")
+  if not listed.notices.is_empty() { panic("a cleared notice came back") }
   _ = exec.stop(board, :kill, 0s)
 }
