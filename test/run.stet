@@ -116,15 +116,19 @@ const longest_title = "🔧".repeat(200)
 
 fn longest_name(number: Int) -> Text { number.zero_pad(100) }
 
-// Puts a job of the largest size. Its windows take turns with those of the 49 jobs around it.
-fn put_job(script: web.Client, number: Int, component_for: fn(Int) -> Text) -> u16? {
+// A job of the largest size. Its windows take turns with those of the 49 jobs around it.
+fn job_body(number: Int, component_for: fn(Int) -> Text) -> Text {
   windows = List.filled_by(200, i => {
     minute = 50 * i + number % 50
     Window { start, end, impact } = window(minute, minute + 1, "partial_outage")
     JobWindow { component: component_for(i), start, end, impact }
   })
 
-  body = json.encode(Job { title: longest_title, windows })
+  json.encode(Job { title: longest_title, windows })
+}
+
+fn put_job(script: web.Client, number: Int, component_for: fn(Int) -> Text) -> u16? {
+  body = job_body(number, component_for)
   status_of(script, "/jobs/{longest_name(number)}", web.Request {
     method: "PUT",
     body: :json(body),
@@ -157,6 +161,30 @@ fn check_most_reasons(script: web.Client, reader: web.Client) {
   if reader.get_json<Timeline>("/components/{component}/timeline").reasons != expected {
     panic("the reasons are wrong")
   }
+}
+
+// Once memory is half full, a large reply isn't kept for a repeat. This adds jobs until then.
+fn check_large_repeat(script: web.Client) {
+  for number in 10_000..20_000 {
+    path: Url = "/jobs/{longest_name(number)}"
+    (key, body) = ("{number}", job_body(number, i => longest_name(i + 201)))
+    request = web.Request { method: "PUT", headers: [("idempotency-key", key)], body: :json(body) }
+    if status_of(script, path, request) != 201 { panic("a job was refused while there was room") }
+    :response(repeat) = script.send(path, request) else panic("a repeat got no reply")
+    if repeat.status == 201 { continue }
+    if repeat.status != 409 or not repeat.body.contains("already_done") {
+      panic("a repeat got neither the first reply nor already_done")
+    }
+
+    if cancel_job(script, number) != 204 { panic("a job that was already done wasn't there") }
+    if status_of(script, path, request) != 409 or status_of(script, path) != 404 {
+      panic("a repeat brought a cancelled job back")
+    }
+
+    return
+  }
+
+  panic("the memory never filled")
 }
 
 // Every job has a window on each of 200 components, so cancelling one also saves 200 revisions.
@@ -232,6 +260,7 @@ fn main() {
   board = start_board(changed_password, memory: "128M")
   check_most_reasons(script, reader)
   fill_with_past(script)
+  check_large_repeat(script)
   check_full_memory(script)
   check_clearing_when_full(script)
   _ = exec.stop(board, :kill, 0s)
