@@ -115,6 +115,11 @@ fn clear(
   component: ComponentName,
   clearing: Clearing,
 ) -> Response {
+  // What's cleared is the component in the path, up to the time that was sent, which has come.
+  claim before State.clear(_, tx, cleared, until) {
+    cleared == component and until == clearing.before.moment() and until < tx.now + 1ms
+  }
+
   cutoff = clearing.before.moment()
   database.write(request, script, (state, tx) => {
     // tx.now is in whole milliseconds, so the exact present may be a little later than it.

@@ -83,9 +83,28 @@ pub fn State.withdraw(edit self, tx: Tx, component: ComponentName, id: Str) -> B
 // Withdraws the component's notices that have ended by `cutoff`, and returns how many. It leaves
 // those of jobs, since a job's notices have to be exactly its windows.
 pub fn State.clear(edit self, tx: Tx, component: ComponentName, cutoff: Moment) -> Int {
+  claim @is_cleared(old self, component, cutoff)
+  claim result == (old @notices).size() - @notices.size()
+  claim identical(@jobs, old @jobs) and identical(@job_of, old @job_of)
+
+  // Open pages hear of it just if anything was withdrawn, and only of this component.
+  claim @follows(old self)
+  claim if result == 0 { identical(self, old self) } else { @has_marked(old self, component) }
+  claim every other: Text { other == component or @has_left_alone(old self, other) }
+
   var withdrawn = 0
   stored = copy @notices  // This shares the rows, where a list of them would take megabytes.
   for row in stored.all().under(component) {
+    invariant withdrawn == stored.size() - @notices.size() and withdrawn >= 0
+    invariant if withdrawn == 0 { identical(@notices, stored) }
+    invariant @notices.has_same_origin(stored) and every key: (Text, Text) {
+      if (old self).is_clearable(key, component, cutoff) and not _rest.rows_left().has(key) {
+        not @notices.has(key)
+      } else {
+        @notices.row(key) == stored.row(key)
+      }
+    }
+
     key = row.key()
     if row.value().end <= cutoff and not @job_of.has(key) {
       @notices.remove(key)
@@ -218,7 +237,9 @@ fn State.mark_changed(edit self, component: Str, now: Moment) {
 fn State.has_renewed(self, before: State, component: Str) -> Bool {
   before.last_revision < @last_revision and match @revisions.get(component) {
     some(revision) => before.last_revision < revision <= @last_revision
-    none => @notices.count_under(component) == 0
+
+    // If it has just been dropped, the rule about the list checks that it has no notices.
+    none => before.revisions.has(component) or @notices.count_under(component) == 0
   }
 }
 
@@ -226,23 +247,16 @@ fn State.lists_rightly(self, component: Str) -> Bool {
   @revisions.has(component) == (@notices.count_under(component) > 0)
 }
 
-// Those whose notices have changed since `before`. During a change, counting a component's notices
-// visits each one that was added or removed, so a rule can't afford to count for each of those.
-fn State.changed_components(self, before: State) -> Set<Text> {
-  var changed = Set<Text>()
-  _ = @notices.all_changes(before.notices, ((component, _), _, _) => {
-    changed.add(component)
-    true
-  })
-
-  changed
-}
-
-// Whether each notice that has changed since `before` was past, was no job's, and is gone.
-fn State.has_lost_only_past(self, before: State, now: Moment) -> Bool {
-  @notices.all_changes(before.notices, (key, was, saved) => {
+// Whether each notice that has changed since `before` is gone, and was past and no job's. They also
+// have to be of one component, which is the only one whose revision has changed.
+fn State.is_clearing_of(self, before: State, now: Moment) -> Bool {
+  are_past = @notices.all_changes(before.notices, (key, was, saved) => {
     notice = was else return false
     saved is none and notice.end.ms() <= now.ms() and not before.job_of.has(key)
+  })
+
+  are_past and @revisions.all_changes(before.revisions, (component, _, _) => {
+    @notices.all_changes(before.notices, (key, _, _) => key.0 == component)
   })
 }
 
@@ -284,11 +298,9 @@ pub State is saved_state.Stored {
 
     // The claims in main.stet cover calls of `remove`. This also covers replacing the whole table.
     is_one_at_most = notices.size() >= before.notices.size() - 1
-    changed = after.changed_components(before)
-    is_clearing = changed.size == 1 and after.has_lost_only_past(before, tx.now)
     kept_one_at_most = tx.keeps_rule(
       "notices are removed one at a time",
-      is_one_at_most or jobs_changed or is_clearing,
+      is_one_at_most or jobs_changed or after.is_clearing_of(before, tx.now),
     )
 
     proved require kept_one_at_most
@@ -304,7 +316,7 @@ pub State is saved_state.Stored {
 
     proof notices_are_counted(after)
     is_marked = before.last_revision <= last_revision
-      and changed.all(component => after.has_renewed(before, component))
+      and notices.all_changes(before.notices, (key, _, _) => after.has_renewed(before, key.0))
 
     kept_marked = tx.keeps_rule("a changed component gets a new revision", is_marked)
     proved require kept_marked
@@ -327,8 +339,12 @@ pub State is saved_state.Stored {
     kept_fresh = tx.keeps_rule("a revision is never used again", is_fresh)
     proved require kept_fresh
 
-    // A change to either table can break this, so it looks at the changed rows of both.
-    notices_agree = changed.all(component => after.lists_rightly(component))
+    // A change to either table can break this, so it looks at the changed rows of both. Counting a
+    // component's notices visits each one that changed, so that's done once, for its revision.
+    notices_agree = notices.all_changes(before.notices, ((component, _), _, _) => {
+      revisions.get(component) != before.revisions.get(component) or after.lists_rightly(component)
+    })
+
     revisions_agree =
       revisions.all_changes(before.revisions, (key, _, _) => after.lists_rightly(key))
     is_listed = notices_agree and revisions_agree

@@ -131,6 +131,15 @@ test "a component that has notices stays listed" {
   expect broken == listing_rule
 }
 
+test "a component whose notices change stays listed while it has some" {
+  broken = broken_by("key:1", (state, tx) => {
+    _ = state.post(edit tx, "cache", outage)
+    state.revisions.remove("cache")
+  })
+
+  expect broken == listing_rule
+}
+
 test "a component isn't listed once its last notice is withdrawn" {
   // Its revision is either left as it was, or renewed.
   is_renewed = each(false, true)

@@ -65,6 +65,25 @@ spec fn State.has_dropped_just(self, before: State, windows: [PostedWindow]) -> 
   }
 }
 
+// Since `before`, the component's notices that were posted alone and end by `cutoff` have gone, and
+// every other notice is as it was.
+pub spec fn State.is_cleared(self, before: State, component: Str, cutoff: Moment) -> Bool {
+  every key: (Text, Text) {
+    if before.is_clearable(key, component, cutoff) {
+      not @notices.has(key)
+    } else {
+      @notices.row(key) == before.notices.row(key)
+    }
+  }
+}
+
+spec fn State.is_clearable(self, key: (Text, Text), component: Str, cutoff: Moment) -> Bool {
+  key.0 == component
+    and not @job_of.has(key)
+    and @notices.row(key) is some(notice)
+    and notice.end <= cutoff
+}
+
 spec fn State.has_notices(self, component: Str) -> Bool {
   any id: Text { @notices.has((component, id)) }
 }

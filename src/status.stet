@@ -109,6 +109,25 @@ fn timeline_of(state: State, component: Str) -> Timeline {
   Timeline { component, pieces, reasons: reasons_for(state, component) }
 }
 
+// A clearing changes no timeline from its cutoff onward, and no other component's at all.
+pub proof fn clearing_keeps_timelines(before: State, after: State, cleared: Str, cutoff: Moment) {
+  require after.is_cleared(before, cleared, cutoff)
+  claim every was: Timeline, now: Timeline, time: Moment, impact: Impact {
+    if was.component == now.component
+        and was.is_right_for(before)
+        and now.is_right_for(after)
+        and (time >= cutoff or now.component != cleared) {
+      timeline.shows(now.pieces, time, impact) == timeline.shows(was.pieces, time, impact)
+    }
+  }
+
+  prove every component: Text, time: Moment, impact: Impact {
+    if time >= cutoff or component != cleared {
+      is_announced(after, component, time, impact) == is_announced(before, component, time, impact)
+    }
+  }
+}
+
 fn show_timeline(_: Anyone, request: Request, component: ComponentName) -> Timeline {
   // The reply is the timeline of the component that was asked for, as it's stored during the
   // request.
