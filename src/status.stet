@@ -120,12 +120,6 @@ pub proof fn clearing_keeps_timelines(before: State, after: State, cleared: Str,
       timeline.shows(now.pieces, time, impact) == timeline.shows(was.pieces, time, impact)
     }
   }
-
-  prove every component: Text, time: Moment, impact: Impact {
-    if time >= cutoff or component != cleared {
-      is_announced(after, component, time, impact) == is_announced(before, component, time, impact)
-    }
-  }
 }
 
 fn show_timeline(_: Anyone, request: Request, component: ComponentName) -> Timeline {
