@@ -34,7 +34,7 @@
 - When a job is replaced, a window with the same component, instants and impact keeps its notice, with its id and its place in the component's list. Of identical windows, the earliest keep theirs. The job's other notices are withdrawn, and the new ones are posted in the order sent.
 - Withdrawing a job's notice by itself gets 409, naming the job.
 - A clearing withdraws each notice of its component that ends at or before `before`, whatever its impact, unless it's a job's. The others stay whole, with their ids and their places in the list.
-- A clearing's `before` is read as a notice's times are, and may equal the board's clock, with which it's compared to the millisecond. One that's later, missing or invalid gets 400.
+- A clearing's `before` is read as a notice's times are, and may equal the board's clock, with which it's compared to the millisecond. One that's later, missing or invalid gets 400, which names it if the body is a JSON object with no other field.
 - A timeline has a reason for each window that a job has on its component, even one that a worse impact hides. They're ordered by start, then job name, then end, then mildest impact first.
 - A component gets a new revision just when its notices or reasons change. So sending a job again changes none, even with its windows in another order, and nor does a clearing that withdraws nothing.
 - Past notices don't expire. A timeline includes them until they're withdrawn.

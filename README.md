@@ -30,6 +30,7 @@ The last one answers:
 | `POST /components/NAME/notices` | key | Posts a notice. Its impact is `none`, `degraded`, `partial_outage` or `outage`, from mildest to worst. Send an `Idempotency-Key` header to make a retry safe |
 | `GET /components/NAME/notices` | key | Lists the notices with their ids, and the `job` of each that has one |
 | `DELETE /components/NAME/notices/ID` | key | Withdraws a notice that isn't a job's |
+| `POST /components/NAME/clear` | key | Withdraws the notices that end at or before `before`, other than jobs', and says how many. It takes an `Idempotency-Key` too |
 | `PUT /jobs/NAME` | key | Announces a job (201), or replaces it as a whole (200). It takes an `Idempotency-Key` too |
 | `GET /jobs/NAME` | key | The job's `name`, `title` and `windows`, each with its notice's `id` |
 | `GET /jobs` | key | Lists the `jobs`, each with its `name` and `title`, in pages as for components |
@@ -74,6 +75,19 @@ Cancel it:
 
 A refused job changes nothing. A 400 names the `field`, and a 409 the `component` that would have too many notices.
 
+**If a retry gets 409 `already_done`,** the first request was carried out, and the retry changed nothing. The board just didn't keep the first reply, as happens to a large one once its memory is half full. Count it as a success, and read `GET /jobs/NAME` if you need the ids. That shows the job as it is now, or 404 if it has been cancelled since. Don't send it again under a new key, which could undo someone's later change.
+
+## Clearing past notices
+Past notices never expire, and they count toward a component's 10,000. To withdraw those that ended by a given time, all at once:
+
+    curl $board/components/db/clear --oauth2-bearer "$key" --json '{"before": "2026-03-02T06:00:00Z"}'
+
+It answers with how many went, such as `{"withdrawn":2}`. A notice that ends later stays whole, even if it starts earlier. A `before` that's later than the board's clock gets 400, so a mistyped year can't wipe out work that's still to come.
+
+**A job's notices stay, however old they are,** and aren't counted, since a job is only changed as a whole. To be rid of them, cancel the job, or put it again without those windows.
+
+Clearing works when the board's memory is full, since the board stops taking data 8 MiB early to leave room for it. Other things can take that room, such as data that an earlier release stored or a crowd of open pages. A large clearing may then get 503 or 507, and changes nothing. Try again, or clear up to an earlier time first.
+
 ## Stopping and deploying
 On SIGTERM or SIGINT (Ctrl-C), `/readyz` answers 503 at once, and everything else works as usual for the drain time. The board then stops taking requests, gives running ones up to 9 more seconds, and exits. SIGHUP or a second Ctrl-C ends it at once, even during the drain. Have your supervisor wait 30 seconds before it kills the board, where Docker by default waits 10.
 
@@ -103,11 +117,12 @@ Anything else is refused: a password that's under 8 characters or too common, a 
 ## What's proved
 - **The merge.** For any notices, in any order, the merged pieces are in order, don't overlap and cover exactly the union of the notices. Each has the worst impact of the notices that cover it, and two that touch have different impacts. An outage is shown just when one was announced. Merging never panics.
 - **The timeline route.** Any timeline that it returns has the pieces of that merge of all of the named component's notices, and no others, as they were stored during the request. So no stored notice is left out, or shown as milder than it is. That it does answer, and its JSON, are only tested.
-- **Posting and withdrawing.** The notice that a post saves is the one that was sent, under the component in its path, and the one that a withdrawal removes is the one in its path. Each of those steps leaves every other notice alone. No route edits a notice, and no change lowers the number of notices by more than one unless it changes a job. That a valid request is carried out, once, and that nothing else adds or removes a notice is only tested, and so is the reply.
+- **Posting and withdrawing.** The notice that a post saves is the one that was sent, under the component in its path, and the one that a withdrawal removes is the one in its path. Each of those steps leaves every other notice alone. No route edits a notice, and no change lowers the number of notices by more than one unless it changes a job or is a clearing. That a valid request is carried out, once, and that nothing else adds or removes a notice is only tested, and so is the reply.
 - **Jobs.** The job that a put saves has the name, the title and the windows that were sent, in their order, and the one that a cancellation removes is the one in its path. After every change, each job has exactly one notice for each of its windows, just like it, and no notice belongs to a job that's gone. A change to a job adds, removes or alters no notice that isn't that job's. The proofs start from a board with no jobs, as all earlier data is. Which windows keep their ids, that a valid request is carried out, and the replies are only tested.
+- **Clearing.** A clearing is of the component in its path, up to the time that was sent, which is never a millisecond or more ahead of the board's clock. It withdraws exactly that component's notices that end by then and aren't a job's, and counts them rightly. Every other notice, every job and every other component's revision stay as they were. So that component's timeline shows the same impacts from that time onward, and the others' show the same at every time. If it withdraws nothing, no revision changes. That a valid request is carried out, and the reply, are only tested.
 - **Reasons.** Every notice that a job has on the component is shown in the timeline's reasons, with that job's present title, and every reason comes from such a notice. Their order, and that identical windows get one each, are only tested.
 - **The list of components.** On a board that started empty, the stored list has just the components that have notices, after every change. Sending it a page at a time is only tested.
-- **Revisions.** Every change to a component's notices raises the number that open pages watch, and gives the component a new revision if it still has notices. So does a new title, for each of the job's components. No change sets a revision back or gives a component one that it had before. Telling the pages is only tested, and so are that other components keep their revisions, and what happens after a backup is restored.
+- **Revisions.** Every change to a component's notices raises the number that open pages watch, and gives the component a new revision if it still has notices. So does a new title, for each of the job's components. No change sets a revision back or gives a component one that it had before. Telling the pages is only tested, and so are that other components keep their revisions through anything but a clearing, and what happens after a backup is restored.
 
 All but the first rely on the store doing what its library says. They begin once a request has been parsed, and end before the reply is written or a change reaches the disk.
 
@@ -117,13 +132,14 @@ The compiler also checks the limits in package.stet: only the code for startup, 
 Nothing is saved if anyone but a key changed a notice or a job, or if a component would go over its limit. These two aren't proved. A notice always ends after it starts. The proved rules about edits, removals, a job's leaving other notices alone, the list and revisions are checked at each change too.
 
 ## What's only tested
-- The routes' paths, statuses and JSON, and which names, titles and times are accepted. Generated posts, withdrawals, jobs, power failures, deploys and restored backups are compared with a plain list of notices.
+- The routes' paths, statuses and JSON, and which names, titles and times are accepted. Generated posts, withdrawals, clearings, jobs, power failures, deploys and restored backups are compared with a plain list of notices.
 - Readiness fails before the first request is refused, and requests in between are answered.
 - An accepted notice or withdrawal survives crashes, power failures and disk faults, and a retry doesn't post a notice twice.
 - A job is announced, replaced or cancelled whole or not at all, through those same faults. While scripts race for one job, a timeline shows just one version of it.
+- A clearing takes effect in full or not at all, through those faults too. While scripts race to clear, each notice is withdrawn once, and a timeline shows all of a clearing or none of it.
 - Each route is open to just the callers in the table above. A missing, forged or revoked key is refused, even if it's revoked while its request is arriving.
 - After any run of starts, only the admin and the password that were last accepted log in, and only their sessions work. A refused start changes no access and loses no notice, and one that's cut short by a crash or a disk fault takes effect in full or not at all. The password is never saved or logged.
 - A key is never saved or logged, and no reply to a reader or a script gives away that another key was made, or its label. How long a reply takes isn't compared.
 - Open pages end up with the latest timelines and titles. When they fill the board's room for streams, every other route still answers.
 - The limits on keys, event streams, a job's windows and the pages of components and jobs, at and just past each.
-- The built program handles a component with the most notices that it may have, through a race for the last place, a kill, a change of password and a drain. It also serves the most reasons that a timeline can have, and cancels a job when its memory is full.
+- The built program handles a component with the most notices that it may have, through a race for the last place, a kill, a change of password and a drain. It also serves the most reasons that a timeline can have, and when its memory is full it cancels a job and clears 10,000 notices. A repeat that gets `already_done` changes nothing.
