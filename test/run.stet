@@ -214,8 +214,28 @@ fn fill_with_past(script: web.Client) {
   if not statuses.all(status => status == 201) { panic("a notice was refused") }
 }
 
+// Grown to the largest size, these jobs would take more than the room that's kept for clearing.
+const small_jobs: List<Int> = List.filled_by(200, i => 20_000 + i)
+
+fn put_small_jobs(script: web.Client) {
+  Window { start, end, impact } = window(0, 1, "outage")
+  windows = [JobWindow { component: "cache", start, end, impact }]
+  body = json.encode(Job { title: "Upgrade", windows })
+  for number in small_jobs {
+    request = web.Request { method: "PUT", body: :json(body) }
+    if status_of(script, "/jobs/{longest_name(number)}", request) != 201 {
+      panic("a job was refused while there was room")
+    }
+  }
+}
+
 fn check_clearing_when_full(script: web.Client) {
-  // This takes up whatever room is left.
+  // Growing jobs, and then posts, take up whatever room is left.
+  statuses = small_jobs.map(job => put_job(script, job, i => longest_name(i + 1)))
+  if not statuses.has(507) or not statuses.all(status => status == 200 or status == 507) {
+    panic("a full board didn't stop jobs from growing")
+  }
+
   var number = 0
   loop {
     status = post(script, window(0, 1, "outage"), longest_name(1_000 + number))
@@ -225,7 +245,6 @@ fn check_clearing_when_full(script: web.Client) {
   }
 
   if put_job(script, 101, i => longest_name(200 - i)) != 200 { panic("a job couldn't move") }
-  if put_job(script, 99, _ => "db-2") != 507 { panic("a full board took a new job") }
 
   body = json.encode(Clearing { before: Clock.now() })
   for (component, count) in [("unused", 0), (cleared_component[..], most_notices)] {
@@ -260,6 +279,7 @@ fn main() {
   board = start_board(changed_password, memory: "128M")
   check_most_reasons(script, reader)
   fill_with_past(script)
+  put_small_jobs(script)
   check_large_repeat(script)
   check_full_memory(script)
   check_clearing_when_full(script)
