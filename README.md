@@ -116,15 +116,15 @@ Anything else is refused: a password that's under 8 characters or too common, a 
 
 ## What's proved
 - **The merge.** For any notices, in any order, the merged pieces are in order, don't overlap and cover exactly the union of the notices. Each has the worst impact of the notices that cover it, and two that touch have different impacts. An outage is shown just when one was announced. Merging never panics.
-- **The timeline route.** Any timeline that it returns has the pieces of that merge of all of the named component's notices, and no others, as they were stored during the request. So no stored notice is left out, or shown as milder than it is. That it does answer, and its JSON, are only tested.
-- **Posting and withdrawing.** The notice that a post saves is the one that was sent, under the component in its path, and the one that a withdrawal removes is the one in its path. Each of those steps leaves every other notice alone. No route edits a notice, and no change lowers the number of notices by more than one unless it changes a job or is a clearing. That a valid request is carried out, once, and that nothing else adds or removes a notice is only tested, and so is the reply.
-- **Jobs.** The job that a put saves has the name, the title and the windows that were sent, in their order, and the one that a cancellation removes is the one in its path. After every change, each job has exactly one notice for each of its windows, just like it, and no notice belongs to a job that's gone. A change to a job adds, removes or alters no notice that isn't that job's. The proofs start from a board with no jobs, as all earlier data is. Which windows keep their ids, that a valid request is carried out, and the replies are only tested.
-- **Clearing.** A clearing is of the component in its path, up to the time that was sent, which is never a millisecond or more ahead of the board's clock. It withdraws exactly that component's notices that end by then and aren't a job's, and counts them rightly. Every other notice, every job and every other component's revision stay as they were. So that component's timeline shows the same impacts from that time onward, and the others' show the same at every time. If it withdraws nothing, no revision changes. That a valid request is carried out, and the reply, are only tested.
-- **Reasons.** Every notice that a job has on the component is shown in the timeline's reasons, with that job's present title, and every reason comes from such a notice. Their order, and that identical windows get one each, are only tested.
-- **The list of components.** On a board that started empty, the stored list has just the components that have notices, after every change. Sending it a page at a time is only tested.
-- **Revisions.** Every change to a component's notices raises the number that open pages watch, and gives the component a new revision if it still has notices. So does a new title, for each of the job's components. No change sets a revision back or gives a component one that it had before. Telling the pages is only tested, and so are that other components keep their revisions through anything but a clearing, and what happens after a backup is restored.
+- **The timeline route.** A timeline that it returns is that merge of all of the component's notices, and no others, as they were stored during the request. So no stored notice is left out, or shown as milder than it is.
+- **Posting and withdrawing.** A post saves the notice that was sent, under the component in its path, and a withdrawal removes the one in its path. Saving or removing it leaves every other notice alone. No route edits a notice. Only a change to a job or a clearing lowers the number of notices by more than one. That a request adds or removes nothing more is only tested.
+- **Jobs.** A put saves the name, the title and the windows that were sent, in their order, and a cancellation removes the job in its path. Each job always has exactly one matching notice for each of its windows, and no notice belongs to a job that's gone. Changing a job touches no notice that isn't that job's. Which windows keep their ids is only tested.
+- **Clearing.** A clearing withdraws exactly those of its component's notices that end by `before` and aren't a job's, and counts them rightly. It never goes ahead if `before` is later than the board's clock, to the millisecond. Every other notice, every job and every other component's revision stay as they were. So no timeline changes from `before` onward, and other components' timelines don't change at all. If it withdraws nothing, no revision changes.
+- **Reasons.** A timeline's reasons show every notice that a job has on the component, with the job's present title, and nothing else. Their order, and that each window gets just one, are only tested.
+- **The list of components.** The stored list always has just the components that have notices. Sending it a page at a time is only tested.
+- **Revisions.** Whenever a component's notices change, or one of its jobs gets a new title, the board's revision rises, and the component gets a new one if it still has notices. No change sets a revision back, or gives a component one that it had before. Three things are only tested: that open pages are told, that posts, withdrawals and jobs leave other components' revisions alone, and what happens after a backup is restored.
 
-All but the first rely on the store doing what its library says. They begin once a request has been parsed, and end before the reply is written or a change reaches the disk.
+**Where the proofs stop.** They say what happens if the board carries a request out, and not that it will. A board whose memory is full can refuse even to show a timeline (see [REVIEWS.md](REVIEWS.md)). That a valid request is carried out, and just once, is only tested. So are reading the request, writing the reply and getting a change safely onto the disk. All but the merge also rely on the store doing what its library says. The proofs about the list and revisions start from an empty board, and those about jobs from a board with no jobs, as all earlier data is.
 
 The compiler also checks the limits in package.stet: only the code for startup, signing in and the admin's routes reads the stored keys and passwords, no change skips its proofs, and only the startup code may call the store's bulk removals.
 
