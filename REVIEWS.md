@@ -42,3 +42,48 @@ README.md or NOTES.md names the first three of these gaps, but each could hurt a
 - A drain with a stream open and writes arriving, a second board on the same data, and 15 starts with different admin settings.
 - Each file that held data cut short, emptied, removed or damaged, in a folder reached through a link. The board refused to start when it was the journal in use, and otherwise still had its latest notices.
 - 840,000 notices at `64M`, restarts of full boards, and crowds of streams and slow readers on a board with room.
+
+## 2027-01-07, second review, of 417d9a5
+The code is the same as above, so those two bugs stand. This review looked elsewhere, and found three more, of which two are minor. None loses a notice or gives wrong pieces.
+
+### Bug 3. Sending an unchanged job again can fill the board, which then refuses outages even with no notices
+**Input.** At `STET_MEMORY=128M`, make 50 keys. Post 10,000 notices for `db`, and put the job `weekly`, with ten one-minute windows on `svc0` to `svc9`. Put that same job again and again, with the keys in turn and a new `Idempotency-Key` each time, until one gets 507. That took 41,817 puts, fewer than 50 scripts would send in a day at one every 100 seconds. Post an outage for another component, and clear `db`. Then withdraw everything, and post again.
+
+**Right answer.** 201 for the posts, and 200 for the clearing. Those puts added no component, job or notice. By NOTES.md it's components and jobs that fill the memory, and posts then get 507 "until notices are withdrawn". The ticket says that clearing works even when the memory is full.
+
+**What it did.**
+- The post and a new job got 507, and `GET /components/db/notices` got 503, while `/readyz` said 200.
+- The clearing got 507, three times over 20 seconds. No page was open, and the data was all this release's, so neither example in README.md's warning applies.
+- A restart changed none of that.
+- Clearing 1,000 at a time worked, and so did cancelling the job. `GET /components` was then empty, and 30 seconds later an outage still got 507. There was nothing left to withdraw.
+
+At `256M`, with 100 keys and 88,185 puts, the clearing worked, but the empty board refused the outage too. With a single key at `128M`, it did so after about 38,400 puts, and a restart cured it. On a board at `128M` that's already filled as above, 3,900 such puts from five keys were enough to make the clearing fail.
+
+### Bug 4. After a rollback drops the jobs, a component keeps its revision though its reasons are gone
+**Input.** Put a job titled "Core switch upgrade" with one window on `db`, and read `/components` and the timeline. Stop the board. Start the release from before jobs (60cb228), dropping the jobs as README.md and its log say. Stop that, start the present release, and read both again.
+
+**Right answer.** A new revision for `db`. NOTES.md says that a component gets one "just when its notices or reasons change", and by rule 6 an open page is never left with an old title or window.
+
+**What it did.** `db` had the revision 1799343412170001 throughout, while its `reasons` went from that job to `[]`. A page that follows README.md doesn't read the timeline again, so it shows a job that's gone until `db` next changes.
+
+### Bug 5. A short password with combining accents is refused with the wrong status, and without naming the setting
+**Input.** Start with an `ADMIN_PASSWORD` of `éàôùéàô`, with each accent as a combining character (NFD), which makes 14 code points. Six Korean syllables in that form do the same.
+
+**Right answer.** Status 2 and a message that names `ADMIN_PASSWORD`, as for the same seven letters precomposed. README.md says that a board that refuses "exits with status 2 before it listens" and "says which setting to mend".
+
+**What it did.** It exited with status 1, saying "the password is too short. It needs at least 8 characters".
+
+### For the owner to decide
+- **Strangers can keep the admin from logging in.** NOTES.md gives only the limit for one address. With 40 addresses guessing at the admin's name, the right password from any new address got 429, from about 20 seconds in until the run ended at 100. Behind a declared proxy, an address that had logged in before still worked. With no proxy, 127.0.0.1 didn't. An open session went on working. It's the server library's limit, but it could delay revoking a key.
+- **A key may use 100,000 `Idempotency-Key`s in a day,** which no page here says. After that its posts, clearings and cancellations that have one get 429.
+- **Bug 1 starts before the board is full.** At `128M`, with 1,615 of the 1,794 jobs that fit and 380 streams, listing 10,000 notices got 503. At 80% full nothing failed, and nor did it at 90% with `256M` or `1G`.
+- **A board that can't save still says that it's ready.** With its data folder removed or replaced while it ran, every post got 503, and `/readyz` and `/livez` stayed 200. Reads went on, which may be what's wanted.
+
+### What else was tried, with no bug found
+- One data folder taken through five releases, with its key and a repeat carried along, and rollbacks to two of them, with and without jobs.
+- The data's files removed, moved, replaced, overwritten or cut short while the board ran, and a limit on file size in place of a full disk, followed by a restart.
+- Ten runs of signals, and the default drain under 24 callers with stalled readers and a half-sent body. Readiness failed 20 seconds before the first refusal, the board exited in 29, and the next one had exactly the 6,570 notices that were accepted.
+- About 40 changes of admin to odd names and passwords, and 22 starts with other odd settings. None of the starts that those settings stopped changed the admin.
+- 3,000 streams through 5,000 posts and a new title, each of which heard of the last change. Up to 300 callers reading a 2.6 MB timeline at once got some 503s, but posts and logins went on.
+- Paging through 2,500 of the longest names, with a cursor kept across removals and a restart.
+- Repeated JSON fields, deep nesting, odd content types, escaped paths, HEAD, preflights, and invisible characters in titles.
