@@ -115,6 +115,20 @@ test "a bad password for the current admin is refused, and changes nothing" {
   })
 }
 
+test "a short password is refused as a setting, even if its letters take several code points" {
+  password = each(
+    "e\u{301}a\u{300}o\u{302}u\u{300}e\u{301}a\u{300}o\u{302}",
+    "\u{1112}\u{1161}\u{11ab}\u{1100}\u{1173}\u{11af}".repeat(3),
+  )
+
+  with_anns_board(ann => {
+    for name in ["ann", "bob"] { expect_refusal(name, password, blamed: "ADMIN_PASSWORD") }
+    expect_start(none, none)
+    expect log_in("ann", first_password).status() == 200
+    expect ann.get("/keys").status() == 200
+  })
+}
+
 test "a password with no name is refused" {
   with_anns_board(_ => {
     expect_refusal(none, bobs_password, blamed: "ADMIN_NAME")
