@@ -129,6 +129,39 @@ test "a short password is refused as a setting, even if its letters take several
   })
 }
 
+// Pieces of a password, which Unicode's normal form may shorten, lengthen or respell.
+table Piece | text: Str {
+  letter    | "x"
+  composed  | "\u{e9}"
+  accented  | "e\u{301}"
+  accent    | "\u{301}"
+  syllable  | "\u{1112}\u{1161}\u{11ab}"
+  monkey    | "mon\u{212a}ey12"
+  growing   | "\u{958}".repeat(700)
+  blank     | "\u{2000}"
+}
+
+type Pieces = List<Piece> where 1 <= it.size <= 10
+
+test "however a password is spelled, it logs in, or is refused by name and changes nothing" (
+  pieces: Pieces,
+  is_new_admin: Bool,
+) {
+  set_time_limit(5m)
+  password = pieces.map(piece => piece.text).join("")
+  name = if is_new_admin { "bob" } else { "ann" }
+  with_anns_board(ann => {
+    board = launch(name, password)
+    if has_listened(board) {
+      expect log_in(name, password).status() == 200
+    } else {
+      expect board.exit_code() == 2 and board.stderr().contains("ADMIN_PASSWORD: ")
+      expect_start(none, none)
+      expect log_in("ann", first_password).status() == 200 and ann.get("/keys").status() == 200
+    }
+  })
+}
+
 test "a password with no name is refused" {
   with_anns_board(_ => {
     expect_refusal(none, bobs_password, blamed: "ADMIN_NAME")
