@@ -47,7 +47,7 @@
 - One address may have 100 event streams open. The whole board has room for 3 for each MiB of its memory limit, or about a third of its limit on open files if that's fewer. Past that, a new stream waits up to 30 seconds and gets 503, or replaces one from the address that has the most. They all end when the drain does.
 - After five wrong passwords in a row from one address, its logins get 429 until the time in `Retry-After`, even with the right password.
 - There's one admin, whose session can't post notices. Ten minutes after logging in, they have to send `password` to make a key. They may have 20 sessions, and one more ends the least recently used.
-- A request whose key is revoked while its body is still arriving gets 503, and its retry gets 401.
+- A request whose key is revoked while its body is still arriving gets 503 or 401, and its retry gets 401.
 - Keys don't expire.
 - An admin's name is 1 to 64 bytes, with no slash or invisible character. Case and the spaces around it don't count, in `ADMIN_NAME` as at login.
 - `ADMIN_PASSWORD` is taken as it's written, spaces included. It's 8 characters to 4,096 bytes, and isn't very common, blank or a hash. It has no control character, so a final line break is refused.

@@ -48,8 +48,11 @@ test "a key that's revoked while its request is still arriving posts nothing" {
       },
     )
 
-    // The server library drops the request, and says to try again. The retry then gets the 401.
-    expect refused.status() == 503 and accepted.status() == 201
+    // The server library checks the key twice. It either drops the request and says to try again,
+    // or refuses the change with a 401 that says why.
+    expect refused.status() == 503
+      or (refused.status() == 401 and refused.text_at("error") == "key_ended")
+    expect accepted.status() == 201
     expect post(holder_of(revoked), "db", window(1, 2, "outage")).status() == 401
     expect pieces_of("db") == list_of([window(3, 4, "degraded")])
   })
