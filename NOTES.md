@@ -50,7 +50,7 @@
 - A request whose key is revoked while its body is still arriving gets 503 or 401, and its retry gets 401.
 - Keys don't expire.
 - An admin's name is 1 to 64 bytes, with no slash or invisible character. Case and the spaces around it don't count, in `ADMIN_NAME` as at login.
-- `ADMIN_PASSWORD` is taken as it's written, spaces included. It's 8 characters to 4,096 bytes, and isn't very common, blank or a hash. It has no control character, so a final line break is refused.
+- `ADMIN_PASSWORD` is taken as it's written, spaces included. It's 8 characters to 4,096 bytes, both as written and with its accents composed (NFC), and isn't very common, blank or a hash. It has no control character, so a final line break is refused.
 - A former admin's login with their last password gets 403, where any other wrong login gets 401.
 - A start with `ADMIN_PASSWORD` needs 7 MiB free once the data is loaded. A full board with a very low memory limit, such as 64 MB, may not have that, and then exits and says to raise `STET_MEMORY`.
 - On data from a release that kept no `admin_hash`, sessions end once, at the first start that gives a password. Starts with no password before that end none.

@@ -26,8 +26,12 @@ pub fn read_settings() -> WantedAdmin? {
 
 fn read_password() -> Password? {
   secret = try settings.secret("ADMIN_PASSWORD")
-  hash = account.hash_env_password("ADMIN_PASSWORD", password_rules) catch e {
-    if e.cause is not :setting { fail e }
+  hash = {
+    // server/members will judge it with its accents composed, but only once the data is open.
+    _ = account.check_and_hash(secret.expose(), password_rules)
+    account.hash_env_password("ADMIN_PASSWORD", password_rules)
+  } catch e {
+    if e.cause is not :setting and e.server_kind() is not :weak_password { fail e }
 
     // The library's own message tells a programmer how to allow the password.
     fail settings.invalid(
