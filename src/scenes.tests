@@ -1,12 +1,45 @@
 // Helpers for the tests that run the real server on a simulated network, disk and clock.
 import json
 import server/scenarios {
-  OpenStream, Reply, TestClient, anonymous, as_user, main_host, power_loss, start,
+  OpenStream, Reply, TestClient, anonymous, as_user, main_host, power_loss, start, kill,
+  run_command,
 }
+import server/rules
+import server/saved_state
 import ./main
+import ./state { database, drop_later_fields }
 
 pub fn with_board(scene: fn()) {
-  scenarios.run(main.main, settings: ["ADMIN_NAME=ann", "ADMIN_PASSWORD=ann's password"], scene)
+  scenarios.run(
+    main.main,
+    settings: ["ADMIN_NAME=ann", "ADMIN_PASSWORD=ann's password"],
+    other_programs: release_before_jobs,
+    scene,
+  )
+}
+
+// Does to the data what that release does once it's allowed to drop what it doesn't know.
+fn release_before_jobs(_program: Str) -> u8 {
+  {
+    with saved_state.Store = database.open() {
+      database.upkeep().run(() => database.change(rules.no_caller(), (state, tx) => {
+        tx.skip_proof()
+        saved_state.act_as(edit tx, "key:any")  // Otherwise the rules keep the jobs.
+        drop_later_fields(edit state)
+      }))
+    }
+  } catch _ {
+    return 1
+  }
+
+  0
+}
+
+// Rolls back to the release from before jobs, and comes forward again.
+pub fn roll_back_and_return() {
+  kill()
+  expect run_command("", program: "earlier").exit_code == 0
+  start([])
 }
 
 pub fn try_login(name: Str) -> Reply {

@@ -1,5 +1,11 @@
 // These tests break each rule in `State.rules` on purpose, so that it's noticed if one is weakened.
 
+// Leaves just the fields that the release from before jobs keeps.
+pub fn drop_later_fields(edit state: State) {
+  state.jobs.clear()
+  state.job_of.clear()
+}
+
 const outage = Notice { start: Moment.epoch(), end: Moment.epoch() + 1h, impact: :outage }
 
 // Returns the name or message of a rule that `user_id` breaks by this edit, or none if it's

@@ -1,9 +1,10 @@
 // Scenes of status pages.
 import json
 import tasks
-import server/scenarios { anonymous, kill, move_clock, start, wait }
+import server/scenarios { anonymous, kill, move_clock, power_loss, start, wait }
 import ./scenes {
-  back_up, list_of, new_script, open_page, pieces_of, post, window, with_board, withdraw,
+  back_up, list_of, new_script, open_page, pieces_of, post, window, with_board, withdraw, put_job,
+  reasons_of, revisions, roll_back_and_return, window_on,
 }
 
 with scenarios
@@ -62,6 +63,26 @@ test "a page that reconnects after a backup is restored shows an outage that was
     expect post(script, "db", window(3, 4, "outage")).status() == 201
     page.events = anonymous().stream("/events")
     expect page.shown() == [("db", list_of([window(3, 4, "outage")]))]
+  })
+}
+
+test "a component gets a new revision when a rollback drops its job, and not at a restart" {
+  with_board(() => {
+    windows = [window_on("db", 0, 1, "degraded")]
+    expect put_job(new_script(), "switch-7", "Core switch upgrade", windows).status() == 201
+    with_job = revisions()
+    kill()
+    start([])
+    expect revisions() == with_job
+
+    roll_back_and_return()
+    expect pieces_of("db") == list_of([window(0, 1, "degraded")]) and reasons_of("db") == "[]"
+    without_job = revisions()
+    expect (without_job.get("db") else 0) > (with_job.get("db") else panic("db was listed"))
+
+    power_loss()
+    start([])
+    expect revisions() == without_job
   })
 }
 
