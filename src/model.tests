@@ -4,7 +4,7 @@ import time
 import server/scenarios { TestClient, anonymous, move_clock, power_loss, send_sigterm, start }
 import ./scenes {
   back_up, ids_in, list_of, new_script, open_page, pieces_of, post, put_job, reason, reasons_of,
-  revisions, window, window_on, with_board, at_hour, clear,
+  revisions, window, window_on, with_board, at_hour, clear, roll_back_and_return,
 }
 
 with scenarios
@@ -44,6 +44,7 @@ type Action =
   | lose_power
   | deploy
   | restore(nth: u8)
+  | roll_back
 
 type Actions = List<Action> where it.size <= 24
 
@@ -194,6 +195,15 @@ fn try_cancelling(script: TestClient, edit model: Model, name: Text) {
   }
 }
 
+// Each window stays, as a notice by itself.
+fn drop_jobs(edit model: Model) {
+  model.jobs = Map()
+  for edit posted in model.notices {
+    posted.job = none
+    posted.body = with_id(posted.id, posted.booking.window())
+  }
+}
+
 fn check_jobs(script: TestClient, model: Model) {
   var listed = List<Text>()
   for name in job_names {
@@ -274,12 +284,17 @@ test "the board and an open page agree with a plain list of notices" (actions: A
           model = model_then
           page.events = anonymous().stream("/events")
         }
+        :roll_back => {
+          roll_back_and_return()
+          drop_jobs(edit model)
+          page.events = anonymous().stream("/events")
+        }
       }
 
       check_board(script, edit page, model)
       check_jobs(script, model)
       check_revisions(page, edit ever_shown)
-      if action is not :restore(_) { check_renewals(before, revisions_before, model) }
+      if action is not :restore(_) | :roll_back { check_renewals(before, revisions_before, model) }
     }
   })
 }
