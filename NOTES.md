@@ -1,7 +1,7 @@
 # Notes
 
 ## Open questions
-- **Should a clearing take a job's past windows too?** It was asked to withdraw every past notice of its component, but taking one of a job's would break rule 14. So it leaves those, and doesn't count them in `withdrawn`. They still take up room, and a component that's full of them stays full until the jobs are replaced or cancelled. The other way is to have a clearing shorten jobs, which would change rules 14 and 15.
+None.
 
 ## Rules that must always hold
 1. A timeline covers exactly the time that its component's notices cover, and its pieces never overlap.
@@ -21,6 +21,7 @@
 15. Changing or cancelling a job never adds, removes or alters a notice that isn't that job's.
 16. A clearing never changes a timeline from its `before` onward, and never touches another component's notices.
 17. A clearing takes effect in full or not at all, through any refusal, race or crash.
+18. A component whose reasons have changed never keeps its revision, even if a rollback changed them.
 
 ## Other rules
 - A notice or a piece includes its start and not its end, so an empty one is refused.
@@ -36,7 +37,7 @@
 - A clearing withdraws each notice of its component that ends at or before `before`, whatever its impact, unless it's a job's. The others stay whole, with their ids and their places in the list.
 - A clearing's `before` is read as a notice's times are, and may equal the board's clock, with which it's compared to the millisecond. One that's later, missing or invalid gets 400, which names it if the body is a JSON object with no other field.
 - A timeline has a reason for each window that a job has on its component, even one that a worse impact hides. They're ordered by start, then job name, then end, then mildest impact first.
-- A component gets a new revision just when its notices or reasons change. So sending a job again changes none, even with its windows in another order, and nor does a clearing that withdraws nothing.
+- A component gets a new revision just when its notices or reasons change. So sending a job again changes none, even with its windows in another order, and nor does a clearing that withdraws nothing, or a restart. But the first start after an earlier release has run gives every component a new one.
 - Past notices don't expire. A timeline includes them until they're withdrawn.
 - A component may have 10,000 notices, past ones included, and the team 1,000 keys. One more gets 409, even if it's an outage. A job's windows count, and the limit is judged on the result, so a job on a full component can still move.
 - Components and jobs aren't limited. If they fill the board's memory, every post gets 507 until notices are withdrawn, and so does a job that's new or takes more room. Cancelling a job and clearing still work. The memory counts as full 8 MiB short of three quarters of `STET_MEMORY`, which leaves room for the largest clearing. Room that's freed may not show until more is.

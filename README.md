@@ -97,6 +97,8 @@ Once the board has started with `ADMIN_PASSWORD`, its data has a field, `admin_h
 
 Releases from before jobs refuse to start on data that has one. Their log says how to drop the jobs, which leaves each window as a notice by itself.
 
+The data also has a field, `all_changed_in`, that earlier releases refuse to start on until it's dropped in the same way. That's how the board knows, when you come forward again, to give every component a new revision.
+
 ## Changing the admin
 The board does what its settings say as it starts, or refuses to start. An empty setting counts as unset.
 

@@ -6,6 +6,7 @@ import server/auth
 import server/config
 import server/http
 import server/members
+import server/rules
 import server/saved_state
 import server/store
 import ./admin
@@ -46,6 +47,15 @@ fn sign_in(request: http.SignInRequest) -> auth.SignIn<Text> {
   members.identify_caller(request, database.members())
 }
 
+// A rollback may have dropped jobs, and so changed timelines, without changing their revisions.
+fn renew_after_earlier_release() {
+  if database.state().all_changed_in is not none { return }
+  database.change(rules.no_caller(), (state, tx) => {
+    tx.allow_when_full()
+    state.mark_all_changed(tx.now)
+  })
+}
+
 pub fn main() {
   system.private_file_modes()  // so that this machine's other users can't read what it saves
   host = settings.host("HOST") else "127.0.0.1"
@@ -63,6 +73,7 @@ pub fn main() {
   wanted_admin = appointment.read_settings()
   with saved_state.Store = database.open() {
     appointment.appoint(wanted_admin)
+    renew_after_earlier_release()
     cores.each(config.core_count(port), _ => {
       http.serve(
         host,

@@ -19,9 +19,14 @@ pub type State {
   // has no row here.
   pub readonly job_of: store.Table<(Text, Text), Text> = store.Table(),
 
-  // The revision in which each component last changed, for those that have notices.
+  // The revision in which each component last changed, for those that have notices. Pages are told
+  // its `shown_revision`.
   pub readonly revisions: store.Table<Text, Int> = store.Table(),
   pub readonly last_revision: Int = 0,  // Open pages watch this.
+
+  // The revision in which every component counts as changed. An earlier release only starts once it
+  // has dropped this field, so it's none just if one of those ran last, or the board is new.
+  pub readonly all_changed_in: Int? = none,
 
   // server/members checks a password only during a request, so startup compares ADMIN_PASSWORD with
   // this second hash. Whatever sets the admin's password has to set this in the same change. It's
@@ -52,6 +57,16 @@ pub fn State.notices_of(self, component: Str) -> List<Notice> {
 
 pub fn State.is_over_limit(self, component: Str) -> Bool {
   @notices.count_under(component) > max_notices
+}
+
+pub fn State.shown_revision(self, stored: Int) -> Int { max(stored, @all_changed_in else stored) }
+
+// Gives every component a new revision. It writes no row, so it works on the fullest board.
+pub fn State.mark_all_changed(edit self, now: Moment) {
+  claim every stored: Int { @shown_revision(stored) > old @last_revision }
+
+  @advance_revision(now)
+  @all_changed_in = @last_revision
 }
 
 // Saves a notice, and returns its id.
@@ -223,8 +238,12 @@ fn State.mark_windows(edit self, windows: [PostedWindow], now: Moment) {
 
 // Revisions keep up with the clock, since a plain count would give out the same ones again after a
 // backup is restored. In microseconds, they fit JavaScript's numbers until the year 2255.
-fn State.mark_changed(edit self, component: Str, now: Moment) {
+fn State.advance_revision(edit self, now: Moment) {
   @last_revision = max(@last_revision + 1, now.micros())
+}
+
+fn State.mark_changed(edit self, component: Str, now: Moment) {
+  @advance_revision(now)
   if @notices.count_under(component) == 0 {
     @revisions.remove(component)
   } else {
@@ -263,7 +282,7 @@ fn State.is_clearing_of(self, before: State, now: Moment) -> Bool {
 // The components that are listed are those that have notices, and the next revision is new to all
 // of them. Unlike a rule, this is also about the components that a change doesn't touch.
 spec fn State.is_valid(self) -> Bool {
-  every component: Text {
+  (@all_changed_in else @last_revision) <= @last_revision and every component: Text {
     @revisions.has(component) == @has_notices(component)
       and if @revisions.row(component) is some(revision) { revision <= @last_revision }
   }
@@ -282,7 +301,7 @@ pub State is saved_state.Stored {
   // This runs after every change, whichever route made it. If a rule is broken, nothing is saved.
   fn rules(before: State, after: State, edit tx: Tx) {
     // A new table won't compile until it's listed here.
-    State { notices, jobs, job_of, revisions, last_revision, admin_hash: _ } = after
+    State { notices, jobs, job_of, revisions, last_revision, all_changed_in, admin_hash: _ } = after
 
     by_a_key =
       tx.user_id.starts_with("key:") or notices.all_changes(before.notices, (_, _, _) => false)
@@ -336,7 +355,14 @@ pub State is saved_state.Stored {
       if saved is some(revision) { before.last_revision < revision <= last_revision } else { true }
     })
 
-    kept_fresh = tx.keeps_rule("a revision is never used again", is_fresh)
+    are_all_fresh = all_changed_in == before.all_changed_in
+      or if all_changed_in is some(revision) {
+        before.last_revision < revision <= last_revision
+      } else {
+        true
+      }
+
+    kept_fresh = tx.keeps_rule("a revision is never used again", is_fresh and are_all_fresh)
     proved require kept_fresh
 
     // A change to either table can break this, so it looks at the changed rows of both. Counting a
@@ -363,6 +389,7 @@ pub State is saved_state.Stored {
 
     // Only tests skip proofs, to break a rule on purpose.
     if not tx.skips_proof {
+      proved require if before.all_changed_in is not none { all_changed_in is not none }
       proved require if before.is_valid() { after.is_valid() }
       proved require if before.has_whole_jobs() { after.has_whole_jobs() }
       proved require if before.has_whole_jobs() { is_own }

@@ -4,6 +4,7 @@
 pub fn drop_later_fields(edit state: State) {
   state.jobs.clear()
   state.job_of.clear()
+  state.all_changed_in = none
 }
 
 const outage = Notice { start: Moment.epoch(), end: Moment.epoch() + 1h, impact: :outage }
@@ -115,6 +116,16 @@ test "a revision doesn't go back or run ahead, even if its notices stay as they 
   (revision, last_revision) = each((1, 2), (1, 3), (3, 2), (4, 3))
   broken = broken_by("key:1", (state, _) => {
     state.revisions.put("gateway", revision)
+    state.last_revision = last_revision
+  })
+
+  expect broken == "a revision is never used again"
+}
+
+test "the revision that every component is given is new too" {
+  (revision, last_revision) = each((2, 2), (2, 3), (4, 3))
+  broken = broken_by("", (state, _) => {
+    state.all_changed_in = revision
     state.last_revision = last_revision
   })
 

@@ -24,8 +24,9 @@ ComponentList is Json { writes_null = true }
 // The components that have notices, by name.
 fn list_components(_: Anyone, request: Request, wanted: Wanted) -> ComponentList {
   database.read(request, state => {
-    page = state.revisions.all()
-      .page(wanted.from, wanted.limit, (name, revision) => some(Component { name, revision }))
+    page = state.revisions.all().page(wanted.from, wanted.limit, (name, stored) => {
+      some(Component { name, revision: state.shown_revision(stored) })
+    })
 
     ComponentList { components: page.items, next: page.next }
   })
