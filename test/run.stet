@@ -5,9 +5,8 @@ import json { Json }
 import settings
 import tasks
 import web
+import ./driver { Key, bearer_of, log_in, start_board, status_of }
 
-data Session is Json { token: Text }
-data Key is Json { key: Text }
 data Window is Json { start: Moment, end: Moment, impact: Text }
 data Reason { job: Text, title: Text, start: Moment }
 data Timeline is Json { pieces: List<Window>, reasons: List<Reason> }
@@ -22,41 +21,8 @@ const changed_password: Setting = "a changed long phrase"
 const most_notices = 10_000
 const last_minute = 2 * most_notices - 1
 
-fn start_board(password: Setting, memory: Setting = "1G") -> exec.Child {
-  program = settings.program("PROGRAM") else panic("PROGRAM isn't set")
-  options = exec.Start {
-    output: :pipe,
-    settings: [
-      exec.EnvVar { name: "ADMIN_NAME", value: "ann" },
-      exec.EnvVar { name: "ADMIN_PASSWORD", value: password },
-      exec.EnvVar { name: "STET_LINGER", value: "5s" },
-      exec.EnvVar { name: "STET_MEMORY", value: memory },
-    ],
-    overrides: exec.any_environment(),
-  }
-
-  :started(board) = exec.start(program, options) else panic("the board didn't start")
-  if Exec.stream(board, :output)?.next() is none { panic("the board didn't start") }
-  board
-}
-
-fn bearer_of(token: Str, url: Url) -> web.Client {
-  web.Client { site: web.site(url), timeout: 60s, auth: web.bearer_from_secret(token, url) }
-}
-
-fn log_in(reader: web.Client, password: Str) -> Session {
-  login = json.object().put("name", "ann").put("password", password).finish()
-  reader.post_json<Session>("/login", login)
-}
-
 fn window(from_minute: Int, to_minute: Int, impact: Str) -> Window {
   Window { start: Moment.epoch() + 1m * from_minute, end: Moment.epoch() + 1m * to_minute, impact }
-}
-
-// Returns none if there's no reply.
-fn status_of(api: web.Client, path: Url, request: web.Request = web.Request {}) -> u16? {
-  :response(response) = api.send(path, request) else return none
-  response.status
 }
 
 fn post(script: web.Client, notice: Window, component: Str = "db") -> u16? {
