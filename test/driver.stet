@@ -14,6 +14,8 @@ pub fn start_board(password: Setting, memory: Setting = "1G") -> exec.Child {
     settings: [
       exec.EnvVar { name: "ADMIN_NAME", value: "ann" },
       exec.EnvVar { name: "ADMIN_PASSWORD", value: password },
+      exec.EnvVar { name: "STET_BEHIND_PROXY", value: "http" },
+      exec.EnvVar { name: "HOSTS", value: "127.0.0.1" },
       exec.EnvVar { name: "STET_LINGER", value: "5s" },
       exec.EnvVar { name: "STET_MEMORY", value: memory },
     ],

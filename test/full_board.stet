@@ -1,0 +1,43 @@
+// A full board goes on answering, with as many pages open as it takes.
+import ./filling { Job, Memory, notice, with_empty_board }
+
+pub fn check_with_pages(memory: Memory) {
+  with_empty_board(memory, (board, _) => {
+    board.load("db")
+    if board.fill() < memory.jobs { panic("too few jobs fit") }
+    pages = board.open_pages(memory.pages)
+    _ = board.check_timeline("db", pieces: 10_000, reasons: 0)
+    board.check_list("db")
+    board.check_admin()
+    board.check_clearing("db")
+    if pages.size < memory.pages / 2 { panic("too few pages fit") }
+  })
+}
+
+pub const long_title = "🔧".repeat(200)
+
+pub fn check_many_reasons(memory: Memory, title: Str) {
+  with_empty_board(memory, (board, _) => {
+    for number in 0..50 {
+      windows = List.filled_by(200, i => notice(200 * number + i).on("db"))
+      if board.put("r{number}", Job { title, windows }) != 201 { panic("a job was refused") }
+    }
+
+    read_timeline = board.check_timeline("db", pieces: 10_000, reasons: 10_000)
+    _ = board.fill()
+    for page_count in [0, memory.pages] {
+      pages = board.open_pages(page_count)
+      for _ in 0..10 {
+        if board.reader.get("/components/db/timeline").body != read_timeline {
+          panic("the timeline changed with {pages.size} pages open")
+        }
+      }
+    }
+  })
+}
+
+fn main() {
+  check_with_pages(:small)
+  check_many_reasons(:small, "Quarterly kernel patching of the primary database hosts")
+  check_many_reasons(:small, long_title)
+}
