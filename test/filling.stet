@@ -3,6 +3,7 @@ import exec
 import io
 import json { Json }
 import settings
+import system
 import tasks
 import time
 import web
@@ -69,15 +70,20 @@ pub fn Board.load(self, component: Str) {
   if not statuses.all(status => status == 201) { panic("a notice was refused") }
 }
 
-// Makes requests 0, 1 and so on until one gets 507, and returns how many were accepted.
-pub fn until_full(request: fn(Int) -> u16?) -> Int {
+// Makes requests 0, 1 and so on, a few at a time, until one gets 507 or `limit` have been made.
+// Returns how many were accepted before that.
+pub fn until_full(limit: Int = system.no_limit, request: concurrent fn(Int) -> u16?) -> Int {
   var count = 0
-  loop {
-    status = request(count) else panic("a request got no reply")
-    if status == 507 { return count }
-    if status != 200 and status != 201 { panic("a request got {status} while there was room") }
-    count += 1
+  while count < limit {
+    first = count
+    for status in tasks.map_index(min(8, limit - first), i => request(first + i)) {
+      if status == 507 { return count }
+      if status != 200 and status != 201 { panic("a request was refused while there was room") }
+      count += 1
+    }
   }
+
+  count
 }
 
 pub fn filler(number: Int) -> Job {

@@ -1,0 +1,82 @@
+// However the board is filled, and with the pages that take the most, it answers the largest
+// request to each route.
+import web
+import ./driver { status_of }
+import ./filling { Board, Job, Memory, Notice, notice, until_full, with_empty_board }
+
+fn longest_name(number: Int) -> Text { number.zero_pad(100) }
+
+const longest_title = "🔧".repeat(200)
+const busiest = "a".repeat(100)
+const cleared = "z".repeat(100)
+
+// Every reason has a job and a title of its own. The first window is under all of the others, which
+// makes the most pieces, and every time has microseconds.
+fn put_largest_timeline(board: Board) {
+  accepted = until_full(limit: 10_000, number => {
+    Notice { start, end, impact } = notice(number, "partial_outage")
+    window = if number == 0 {
+      Notice { start: start + 1us, end: end + 1_000h + 1us, impact: "degraded" }
+    } else {
+      Notice { start: start + 1us, end: end + 1us, impact }
+    }
+
+    board.put(longest_name(number), Job { title: longest_title, windows: [window.on(busiest)] })
+  })
+
+  if accepted != 10_000 { panic("a job was refused while there was room") }
+}
+
+pub type Filling = large_jobs | new_components | idempotency_keys | traded_titles | spread_windows
+
+fn fill(board: Board, filling: Filling) {
+  _ = match filling {
+    :large_jobs => board.fill()
+    :new_components => until_full(i => board.post(longest_name(i), notice(0)))
+    :idempotency_keys => until_full(i => board.post("c{i / 10_000}", notice(0), key: "{i}"))
+
+    // These two fill it, and then replace each job with one that has no more text.
+    :traded_titles => {
+      window = notice(0).on("c")
+      jobs = until_full(i => board.put("j{i}", Job { title: longest_title, windows: [window] }))
+      until_full(limit: jobs, i => {
+        board.put("j{i}", Job { title: "T", windows: List.filled(22, notice(0).on("{i / 400}")) })
+      })
+    }
+    :spread_windows => {
+      jobs = until_full(i => board.put("j{i}", job_on(_ => longest_name(i / 50))))
+      until_full(
+        limit: jobs,
+        i => board.put("j{i}", job_on(w => longest_name(1_000 * (i + 1) + w))),
+      )
+    }
+  }
+}
+
+fn job_on(component_for: fn(Int) -> Text) -> Job {
+  Job { title: "T", windows: List.filled_by(200, i => notice(i).on(component_for(i))) }
+}
+
+pub fn check(memory: Memory, filling: Filling) {
+  with_empty_board(memory, (board, _) => {
+    put_largest_timeline(board)
+    board.load(cleared)
+    fill(board, filling)
+    pages = board.open_pages(memory.pages, padding: 32_000)
+
+    _ = board.check_timeline(busiest, pieces: 19_999, reasons: 10_000)
+    board.check_list(busiest)
+    for list in ["components", "jobs"] { _ = board.script.get("/{list}") }
+    board.check_admin()
+    board.check_clearing(cleared)
+    if status_of(board.script, "/jobs/{longest_name(0)}", web.Request { method: "DELETE" }) != 204 {
+      panic("a full board didn't cancel a job")
+    }
+
+    if pages.size < memory.pages / 2 { panic("too few pages fit") }
+  })
+}
+
+fn main() {
+  for filling in Filling.all { check(:small, filling) }
+}
