@@ -22,6 +22,7 @@ None.
 16. A clearing never changes a timeline from its `before` onward, and never touches another component's notices.
 17. A clearing takes effect in full or not at all, through any refusal, race or crash.
 18. A component whose reasons have changed never keeps its revision, even if a rollback changed them.
+19. However full the board lets itself get, and however many pages are open, a lone caller can read any timeline or clear past notices, and the admin can log in.
 
 ## Other rules
 - A notice or a piece includes its start and not its end, so an empty one is refused.
@@ -40,12 +41,12 @@ None.
 - A component gets a new revision just when its notices or reasons change. So sending a job again changes none, even with its windows in another order, and nor does a clearing that withdraws nothing, or a restart. But the first start after an earlier release has run gives every component a new one.
 - Past notices don't expire. A timeline includes them until they're withdrawn.
 - A component may have 10,000 notices, past ones included, and the team 1,000 keys. One more gets 409, even if it's an outage. A job's windows count, and the limit is judged on the result, so a job on a full component can still move.
-- Components and jobs aren't limited. If they fill the board's memory, every post gets 507 until notices are withdrawn, and so does a job that's new or takes more room. Cancelling a job and clearing still work. The memory counts as full 8 MiB short of three quarters of `STET_MEMORY`, which leaves room for the largest clearing. Room that's freed may not show until more is.
+- Components and jobs aren't limited. If they fill the board's memory, every post gets 507 until notices are withdrawn, and so does a job that's new or takes more room. Cancelling a job and clearing still work. Room that's freed may not show until more is.
 - `/events` may send one event for several changes, or one for a notice that left its timeline as it was.
 - Revisions aren't consecutive, and can go back when a backup is restored. Those given out after a restore are still new, as long as the machine's clock hasn't been set back.
 - An `Idempotency-Key` lasts a day, and belongs to the API key that sent it, so a retry with another API key posts the notice again. A repeat gets the first reply even if its notice has since been withdrawn, or its job changed. But if the board's memory was half full and that reply was over 2,000 bytes, which is about a dozen windows, the repeat gets 409 `already_done`. It changes nothing either way.
-- A job's body may take 1 MiB, and any other 64 KiB. A larger one gets 413.
-- One address may have 100 event streams open. The whole board has room for 3 for each MiB of its memory limit, or about a third of its limit on open files if that's fewer. Past that, a new stream waits up to 30 seconds and gets 503, or replaces one from the address that has the most. They all end when the drain does.
+- A job's body may take 1 MiB, one sent to `/events` a byte, and any other 64 KiB. A larger one gets 413.
+- One address may have 100 event streams open. Past the whole board's limit, which is in README.md, a new stream waits up to 30 seconds and gets 503, or replaces one from the address that has the most. They all end when the drain does.
 - After five wrong passwords in a row from one address, its logins get 429 until the time in `Retry-After`, even with the right password.
 - There's one admin, whose session can't post notices. Ten minutes after logging in, they have to send `password` to make a key. They may have 20 sessions, and one more ends the least recently used.
 - A request whose key is revoked while its body is still arriving gets 503 or 401, and its retry gets 401.

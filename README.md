@@ -86,7 +86,17 @@ It answers with how many went, such as `{"withdrawn":2}`. A notice that ends lat
 
 **A job's notices stay, however old they are,** and aren't counted, since a job is only changed as a whole. To be rid of them, cancel the job, or put it again without those windows.
 
-Clearing works when the board's memory is full, since the board stops taking data 8 MiB early to leave room for it. Other things can take that room, such as data that an earlier release stored or a crowd of open pages. A large clearing may then get 503 or 507, and changes nothing. Try again, or clear up to an earlier time first.
+## Limits
+The board keeps its data in memory. It counts as full well before that runs out, so that with every page open, a lone caller can still read any timeline or clear past notices, and the admin can log in. A rush of large reads may get 503.
+
+| `STET_MEMORY` | 128M | 256M | 1G | In general |
+|-|-|-|-|-|
+| Full at | 64 MiB | 128 MiB | 608 MiB | 5/8 of it, less an eighth more for one request. That eighth is at least 10 MiB, and at most 32 |
+| Open pages | 192 | 384 | 1,536 | 3 for each 2 MiB, or about a third of the limit on open files if that's fewer |
+
+**A full board** answers 507 to a post, and to a job that's new or takes more room. Withdrawing, clearing and cancelling still work.
+
+Data that an earlier release stored, or that was stored with more memory, can be past these limits. The board starts on it, but large requests may get 503 or 507 until you raise `STET_MEMORY`, or cancel some jobs and restart.
 
 ## Stopping and deploying
 On SIGTERM or SIGINT (Ctrl-C), `/readyz` answers 503 at once, and everything else works as usual for the drain time. The board then stops taking requests, gives running ones up to 9 more seconds, and exits. SIGHUP or a second Ctrl-C ends it at once, even during the drain. Have your supervisor wait 30 seconds before it kills the board, where Docker by default waits 10.

@@ -12,6 +12,7 @@ import server/store
 import ./admin
 import ./announcing
 import ./appointment
+import ./memory
 import ./notice { Notice }
 import ./posting
 import ./state { database, State }
@@ -63,6 +64,7 @@ pub fn main() {
   page_origins = config.allowed_origins("PAGE_ORIGINS")
   http_config = http.Config {
     max_body: 65_536,
+    expected_memory_per_long_call: memory.budget_for_page,
     shutdown_delay: drain_time,
     logged_params: ["component", "id"],
     only_origins: page_origins.allowed(),

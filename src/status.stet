@@ -11,7 +11,9 @@ import ./timeline { Piece }
 pub fn add_routes(edit router: http.Router<Text>) {
   router.read("GET /components", list_components)
   router.read("GET /components/:component/timeline", show_timeline)
-  router.stream("GET /events", watch)
+
+  // A stream would keep its request's body for as long as it's open. This can't be 0.
+  router.with(http.Options { max_body: 1 }, group => group.stream("GET /events", watch))
 }
 
 pub type PageSize = Int where 1 <= it <= 1_000

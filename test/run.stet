@@ -129,28 +129,27 @@ fn check_most_reasons(script: web.Client, reader: web.Client) {
   }
 }
 
-// Once memory is half full, a large reply isn't kept for a repeat. This adds jobs until then.
-fn check_large_repeat(script: web.Client) {
-  for number in 10_000..20_000 {
-    path: Url = "/jobs/{longest_name(number)}"
-    (key, body) = ("{number}", job_body(number, i => longest_name(i + 201)))
-    request = web.Request { method: "PUT", headers: [("idempotency-key", key)], body: :json(body) }
-    if status_of(script, path, request) != 201 { panic("a job was refused while there was room") }
-    :response(repeat) = script.send(path, request) else panic("a repeat got no reply")
-    if repeat.status == 201 { continue }
-    if repeat.status != 409 or not repeat.body.contains("already_done") {
-      panic("a repeat got neither the first reply nor already_done")
-    }
-
-    if cancel_job(script, number) != 204 { panic("a job that was already done wasn't there") }
-    if status_of(script, path, request) != 409 or status_of(script, path) != 404 {
-      panic("a repeat brought a cancelled job back")
-    }
-
-    return
+// Puts a large job, and repeats that. The reply is only kept while memory is under half full.
+fn check_large_repeat(script: web.Client, number: Int, is_half_full: Bool) {
+  path: Url = "/jobs/{longest_name(number)}"
+  (key, body) = ("{number}", job_body(number, i => longest_name(i + 1)))
+  request = web.Request { method: "PUT", headers: [("idempotency-key", key)], body: :json(body) }
+  if status_of(script, path, request) != if is_half_full { 200 } else { 201 } {
+    panic("a job was refused")
   }
 
-  panic("the memory never filled")
+  :response(repeat) = script.send(path, request) else panic("a repeat got no reply")
+  is_right = if is_half_full {
+    repeat.status == 409 and repeat.body.contains("already_done")
+  } else {
+    repeat.status == 201
+  }
+
+  if not is_right { panic("a repeat got {repeat.status}") }
+  if cancel_job(script, number) != 204 { panic("a job that was already done wasn't there") }
+  if status_of(script, path, request) != repeat.status or status_of(script, path) != 404 {
+    panic("a repeat brought a cancelled job back")
+  }
 }
 
 // Every job has a window on each of 200 components, so cancelling one also saves 200 revisions.
@@ -242,13 +241,19 @@ fn main() {
   check_first_event(reader)
   check_drain(board, reader)
 
-  board = start_board(changed_password, memory: "128M")
+  board = start_board(changed_password, memory: "256M")
   check_most_reasons(script, reader)
   fill_with_past(script)
   put_small_jobs(script)
-  check_large_repeat(script)
+  check_large_repeat(script, 10_000, is_half_full: false)
   check_full_memory(script)
   check_clearing_when_full(script)
+  _ = exec.stop(board, :kill, 0s)
+
+  // With less memory, it's as full as earlier releases let it get.
+  board = start_board(changed_password, memory: "176M")
+  if post(script, window(0, 1, "outage"), "cache") != 507 { panic("an overfull board took more") }
+  check_large_repeat(script, 102, is_half_full: true)
   _ = exec.stop(board, :kill, 0s)
 
   board = start_board(changed_password)
