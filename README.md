@@ -93,8 +93,11 @@ The board keeps its data in memory. It counts as full well before that runs out,
 |-|-|-|-|-|
 | Full at | 64 MiB | 128 MiB | 608 MiB | 5/8 of it, less an eighth more for one request. That eighth is at least 10 MiB, and at most 32 |
 | Open pages | 192 | 384 | 1,536 | 3 for each 2 MiB, or about a third of the limit on open files if that's fewer |
+| One component's `reasons` | 4.6 MB | any | any | As JSON, 2/5 of the room for one request, less 2 MB for its pieces |
 
 **A full board** answers 507 to a post, and to a job that's new or takes more room. Withdrawing, clearing and cancelling still work.
+
+**A job that would take a component's reasons past their limit** gets 507 too, even if the board has room. At 128M that's about 4,500 windows with the longest titles and names, and 10,000 always fit if titles are at most 200 bytes, with no quotes or backslashes.
 
 Data that an earlier release stored, or that was stored with more memory, can be past these limits. The board starts on it, but large requests may get 503 or 507 until you raise `STET_MEMORY`, or cancel some jobs and restart.
 

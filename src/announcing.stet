@@ -78,8 +78,9 @@ fn put(script: SignedIn<Text>, request: Request, name: Str, new: NewJob) -> Resp
 
   job_name = posting.checked_name("name", name)
   windows = new.checked_windows()
-  is_full = memory.is_full()
+  (is_full, max_reply_size) = (memory.is_full(), memory.max_reply_size())
   database.write(request, script, (state, tx) => {
+    before = copy state
     earlier_size = state.jobs.read(job_name, it => it.text_size())
     saved = state.put_job(edit tx, job_name, new.title, windows)
 
@@ -87,6 +88,10 @@ fn put(script: SignedIn<Text>, request: Request, name: Str, new: NewJob) -> Resp
     if windows.first_where(it => state.is_over_limit(it.component)) is some(window) {
       message = "{window.component} would have too many notices. Withdraw some old ones."
       return posting.conflict("component", window.component, message)
+    }
+
+    for component in Set.of(windows.map(it => it.component)) {
+      if status.outgrows(before, state, component, max_reply_size) { fail memory.no_room() }
     }
 
     if is_full and saved.text_size() > (earlier_size else 0) { fail memory.no_room() }

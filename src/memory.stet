@@ -5,6 +5,7 @@
 import error
 import runtime
 import serving
+import system
 
 const usable_percent = 75
 const block_size = 4_096
@@ -17,6 +18,12 @@ fn room_for_pages(limit: Int) -> Int { limit / 8 }
 
 // The least is for a clearing, a list of notices or a login, and the most for the largest timeline.
 fn room_for_request(limit: Int) -> Int { (limit / 8).clamp(10 << 20, 32 << 20) }
+
+// The most JSON that a reply may have. Making and sending it takes a little over twice its size.
+pub fn max_reply_size() -> Int {
+  limit = runtime.read(:memory_limit) else return system.no_limit
+  room_for_request(limit) / 5 * 2
+}
 
 // How much of an open connection the runtime counts as long-lived, along with the data.
 const connection_size = 10 << 10

@@ -8,7 +8,7 @@ import ./job { Job, PostedWindow, Window, are_as_asked, are_distinct }
 import ./notice { ComponentName, Notice }
 
 // For each component. This limits the work that one request for a timeline can cause.
-const max_notices = 10_000
+pub const max_notices = 10_000
 
 pub type State {
   pub readonly notices: store.Table<(Text, Text), Notice> = store.Table(),  // by component and id

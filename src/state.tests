@@ -1,5 +1,7 @@
 // These tests break each rule in `State.rules` on purpose, so that it's noticed if one is weakened.
 
+pub fn empty_state() -> State { State {} }
+
 // Leaves just the fields that the release from before jobs keeps.
 pub fn drop_later_fields(edit state: State) {
   state.jobs.clear()

@@ -2,6 +2,8 @@
 import json
 import tasks
 import server/scenarios { anonymous, kill, move_clock, power_loss, start, wait }
+import ./job { Window }
+import ./state { empty_state }
 import ./scenes {
   back_up, list_of, new_script, open_page, pieces_of, post, window, with_board, withdraw, put_job,
   reasons_of, revisions, roll_back_and_return, window_on,
@@ -210,4 +212,29 @@ test "a page on another site can read the board only if its origin is listed" {
     expect anonymous().with_header("origin", "https://example.org").get("/components").status()
       == 403
   })
+}
+
+// A board whose one job has this many windows on "db", each of which takes the most JSON.
+fn board_with_job(title: Str, count: Int) -> State {
+  var state = empty_state(), tx = saved_state.fake_tx("key:1", Moment.epoch())
+  notice = Notice { start: tx.now + 1us, end: tx.now + 2us, impact: :partial_outage }
+  _ = state.put_job(edit tx, "j".repeat(100), title, List.filled(count, Window {
+    component: "db",
+    notice,
+  }))
+
+  state
+}
+
+test "a job outgrows a reply just if its reasons grow, and leave no room for the most pieces" {
+  title = each("T", `"\`.repeat(100), "🔧".repeat(200))
+  (smaller, larger) = (board_with_job(title, 2), board_with_job(title, 3))
+  Timeline { pieces, reasons, .. } = timeline_of(larger, "db")
+
+  // A list has a comma or a bracket after each item, and one more bracket.
+  needed = json.encode(reasons).size - 1 + 20_000 * (json.encode(pieces).size - 1)
+  expect not outgrows(smaller, larger, "db", max_size: needed)
+  expect outgrows(smaller, larger, "db", max_size: needed - 1)
+  expect not outgrows(larger, larger, "db", max_size: 0)
+  expect not outgrows(larger, smaller, "db", max_size: 0)
 }

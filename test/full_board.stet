@@ -18,12 +18,18 @@ pub const long_title = "🔧".repeat(200)
 
 pub fn check_many_reasons(memory: Memory, title: Str) {
   with_empty_board(memory, (board, _) => {
-    for number in 0..50 {
+    statuses = List.filled_by(50, number => {
       windows = List.filled_by(200, i => notice(200 * number + i).on("db"))
-      if board.put("r{number}", Job { title, windows }) != 201 { panic("a job was refused") }
+      board.put("r{number}", Job { title, windows })
+    })
+
+    may_refuse = memory == :small and title == long_title
+    if not statuses.all(status => status == 201 or (may_refuse and status == 507)) {
+      panic("a job was refused")
     }
 
-    read_timeline = board.check_timeline("db", pieces: 10_000, reasons: 10_000)
+    count = 200 * statuses.count(status => status == 201)
+    read_timeline = board.check_timeline("db", pieces: count, reasons: count)
     _ = board.fill()
     for page_count in [0, memory.pages] {
       pages = board.open_pages(page_count)

@@ -2,7 +2,7 @@
 // request to each route.
 import web
 import ./driver { status_of }
-import ./filling { Board, Job, Memory, Notice, notice, until_full, with_empty_board }
+import ./filling { Board, Job, Memory, Notice, Window, notice, until_full, with_empty_board }
 
 fn longest_name(number: Int) -> Text { number.zero_pad(100) }
 
@@ -10,21 +10,31 @@ const longest_title = "🔧".repeat(200)
 const busiest = "a".repeat(100)
 const cleared = "z".repeat(100)
 
-// Every reason has a job and a title of its own. The first window is under all of the others, which
-// makes the most pieces, and every time has microseconds.
-fn put_largest_timeline(board: Board) {
-  accepted = until_full(limit: 10_000, number => {
-    Notice { start, end, impact } = notice(number, "partial_outage")
-    window = if number == 0 {
-      Notice { start: start + 1us, end: end + 1_000h + 1us, impact: "degraded" }
-    } else {
-      Notice { start: start + 1us, end: end + 1us, impact }
-    }
+// The first is under all of the others, which makes the most pieces. Every time has microseconds.
+fn longest_notice(number: Int) -> Notice {
+  Notice { start, end, impact } = notice(number, "partial_outage")
+  if number == 0 {
+    return Notice { start: start + 1us, end: end + 1_000h + 1us, impact: "degraded" }
+  }
 
-    board.put(longest_name(number), Job { title: longest_title, windows: [window.on(busiest)] })
+  Notice { start: start + 1us, end: end + 1us, impact }
+}
+
+// Every reason has a job and a title of its own, and posts take any places that jobs are refused.
+// Returns the number of reasons.
+fn put_largest_timeline(board: Board) -> Int {
+  _ = until_full(limit: 10_000, number => {
+    windows: List<Window> = [longest_notice(number).on(busiest)]
+    board.put(longest_name(number), Job { title: longest_title, windows })
   })
 
-  if accepted != 10_000 { panic("a job was refused while there was room") }
+  refused = List
+    .filled_by(10_000, i => i)
+    .filter(number => status_of(board.script, "/jobs/{longest_name(number)}") == 404)
+
+  posted = until_full(limit: refused.size, i => board.post(busiest, longest_notice(refused[i])))
+  if posted != refused.size { panic("a notice was refused while there was room") }
+  10_000 - refused.size
 }
 
 pub type Filling = large_jobs | new_components | idempotency_keys | traded_titles | spread_windows
@@ -59,12 +69,13 @@ fn job_on(component_for: fn(Int) -> Text) -> Job {
 
 pub fn check(memory: Memory, filling: Filling) {
   with_empty_board(memory, (board, _) => {
-    put_largest_timeline(board)
+    reasons = put_largest_timeline(board)
+    if memory != :small and reasons != 10_000 { panic("a job was refused while there was room") }
     board.load(cleared)
     fill(board, filling)
     pages = board.open_pages(memory.pages, padding: 32_000)
 
-    _ = board.check_timeline(busiest, pieces: 19_999, reasons: 10_000)
+    _ = board.check_timeline(busiest, pieces: 19_999, reasons)
     board.check_list(busiest)
     for list in ["components", "jobs"] { _ = board.script.get("/{list}") }
     board.check_admin()
