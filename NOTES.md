@@ -41,7 +41,7 @@ None.
 - A component gets a new revision just when its notices or reasons change. So sending a job again changes none, even with its windows in another order, and nor does a clearing that withdraws nothing, or a restart. But the first start after an earlier release has run gives every component a new one.
 - Past notices don't expire. A timeline includes them until they're withdrawn.
 - A component may have 10,000 notices, past ones included, and the team 1,000 keys. One more gets 409, even if it's an outage. A job's windows count, and the limit is judged on the result, so a job on a full component can still move.
-- Components and jobs aren't limited. If they fill the board's memory, every post gets 507 until notices are withdrawn, and so does a job that's new or takes more room. Cancelling a job and clearing still work. Where a component's reasons are already past their limit, a job is only refused if it makes them larger. Room that's freed may not show until more is.
+- Components and jobs aren't limited. If they fill the board's memory, every post gets 507 until notices are withdrawn, and so does a job that's new or takes more room, as it does with more windows, or with one moved to a component that had no notices. Cancelling a job and clearing still work. Where a component's reasons are already past their limit, a job is only refused if it makes them larger. Room that's freed may not show until more is.
 - `/events` may send one event for several changes, or one for a notice that left its timeline as it was.
 - Revisions aren't consecutive, and can go back when a backup is restored. Those given out after a restore are still new, as long as the machine's clock hasn't been set back.
 - An `Idempotency-Key` lasts a day, and belongs to the API key that sent it, so a retry with another API key posts the notice again. A repeat gets the first reply even if its notice has since been withdrawn, or its job changed. But if the board's memory was half full and that reply was over 2,000 bytes, which is about a dozen windows, the repeat gets 409 `already_done`. It changes nothing either way.

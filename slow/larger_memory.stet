@@ -1,4 +1,4 @@
-// The checks of test/full_board.stet, with more memory. README.md says how to run it.
+// The checks of test/full_board.stet, with more memory.
 import ../test/filling { Memory }
 import ../test/full_board
 

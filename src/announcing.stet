@@ -78,10 +78,9 @@ fn put(script: SignedIn<Text>, request: Request, name: Str, new: NewJob) -> Resp
 
   job_name = posting.checked_name("name", name)
   windows = new.checked_windows()
-  (is_full, max_reply_size) = (memory.is_full(), memory.max_reply_size())
-  database.write(request, script, (state, tx) => {
+  max_reply_size = memory.max_reply_size()
+  memory.write(request, script, (state, tx) => {
     before = copy state
-    earlier_size = state.jobs.read(job_name, it => it.text_size())
     saved = state.put_job(edit tx, job_name, new.title, windows)
 
     // The limit is judged on the result. A 409 discards the edits.
@@ -94,8 +93,7 @@ fn put(script: SignedIn<Text>, request: Request, name: Str, new: NewJob) -> Resp
       if status.outgrows(before, state, component, max_reply_size) { fail memory.no_room() }
     }
 
-    if is_full and saved.text_size() > (earlier_size else 0) { fail memory.no_room() }
-    http.json_of(if earlier_size is none { 201 } else { 200 }, ShownJob(job_name, saved))
+    http.json_of(if before.jobs.has(job_name) { 200 } else { 201 }, ShownJob(job_name, saved))
   })
 }
 
@@ -124,7 +122,7 @@ fn show(_: SignedIn<Text>, request: Request, name: JobName) -> ShownJob {
 fn cancel(script: SignedIn<Text>, request: Request, name: JobName) -> Response {
   claim before State.cancel_job(_, _, cancelled) { cancelled == name }
 
-  database.write(request, script, (state, tx) => {
+  memory.write(request, script, (state, tx) => {
     tx.allow_when_full()
     if not state.cancel_job(tx, name) { fail error.not_found() }
     http.empty(204)

@@ -12,9 +12,10 @@ pub data PostedWindow { id: Text, component: ComponentName, notice: Notice }
 // Its windows are in the order that they were sent.
 pub data Job { title: Text, windows: List<PostedWindow> }
 
-// A rough measure of the memory that it takes.
-pub fn Job.text_size(self) -> Int {
-  @title.size + @windows.sum(window => window.id.size + window.component.size)
+// Roughly the bytes that it takes. A window is stored in the job, as a notice, and with the job's
+// name.
+pub fn Job.stored_size(self, name: Str) -> Int {
+  @title.size + @windows.sum(window => 180 + 3 * window.component.size + name.size)
 }
 
 // Where its notice is stored.

@@ -6,6 +6,9 @@ import error
 import runtime
 import serving
 import system
+import server/http { Request, Response, SignedIn }
+import server/saved_state
+import ./state { database, State }
 
 const usable_percent = 75
 const block_size = 4_096
@@ -28,8 +31,7 @@ pub fn max_reply_size() -> Int {
 // How much of an open connection the runtime counts as long-lived, along with the data.
 const connection_size = 10 << 10
 
-// A change can't ask this, so ask just before it.
-pub fn is_full() -> Bool {
+fn is_full() -> Bool {
   limit = runtime.read(:memory_limit) else return serving.lasts_past(usable_percent, 0)
   kept = room_for_request(limit) + room_for_pages(limit)
   if not is_short_of(kept) { return false }
@@ -44,4 +46,20 @@ fn is_short_of(bytes: Int) -> Bool { serving.lasts_past(usable_percent, bytes / 
 // The same refusal as the store's own.
 pub fn no_room() -> error.Error {
   error.from_cause(507, "the rest of the memory is kept for answering requests", :no_memory)
+}
+
+// Makes a script's change, if there's room for what it adds.
+pub inline fn write(
+  request: Request,
+  script: SignedIn<Text>,
+  change: saved_state.Edit<State, Response>,
+) -> Response {
+  was_full = is_full()  // A change can't ask this.
+  database.write(request, script, (state, tx) => {
+    before = copy state
+    response = change(edit state, edit tx)
+    if response.status >= 400 { return response }
+    if was_full and state.has_grown(before) { fail no_room() }
+    response
+  })
 }

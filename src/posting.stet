@@ -65,9 +65,7 @@ fn post(script: SignedIn<Text>, request: Request, component: Str, new: NewNotice
 
   name = checked_name("component", component)
   notice = new.checked("end")
-  is_full = memory.is_full()
-  database.write(request, script, (state, tx) => {
-    if is_full { fail memory.no_room() }
+  memory.write(request, script, (state, tx) => {
     id = state.post(edit tx, name, notice)
     Created(PostedNotice(id, notice)).respond()
   })
@@ -96,7 +94,7 @@ fn withdraw(
   // No notice is withdrawn but the one in the path.
   claim before State.withdraw(_, _, from, withdrawn) { from == component and withdrawn == id }
 
-  database.write(request, script, (state, tx) => {
+  memory.write(request, script, (state, tx) => {
     if state.job_of.get((component, id)) is some(job) {
       return conflict("job", job, "This notice belongs to the job {job}. Change or cancel the job.")
     }
@@ -121,7 +119,7 @@ fn clear(
   }
 
   cutoff = clearing.before.moment()
-  database.write(request, script, (state, tx) => {
+  memory.write(request, script, (state, tx) => {
     // tx.now is in whole milliseconds, so the exact present may be a little later than it.
     if cutoff.ms() > tx.now.ms() {
       fail error.with_field(error.bad_request("must not be later than the board's clock"), "before")

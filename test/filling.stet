@@ -76,7 +76,7 @@ pub fn until_full(limit: Int = system.no_limit, request: concurrent fn(Int) -> u
   var count = 0
   while count < limit {
     first = count
-    for status in tasks.map_index(min(8, limit - first), i => request(first + i)) {
+    for status in tasks.map_index(min(32, limit - first), i => request(first + i)) {
       if status == 507 { return count }
       if status != 200 and status != 201 { panic("a request was refused while there was room") }
       count += 1
@@ -102,7 +102,7 @@ pub fn Board.open_pages(self, count: Int, padding: Int = 0) -> List<web.Call> {
     address = "203.0.113.{i / 50 + 1}"
     request = web.Request {
       headers: [("x-forwarded-for", address), ("x-padding", filler)],
-      timeout: 2s,
+      timeout: if i < count / 2 { 60s } else { 2s },  // One that finds no room would wait 30 s.
     }
 
     pages.push(@reader.open("/events", request) catch _ { break })

@@ -88,6 +88,5 @@ pub fn check(memory: Memory, filling: Filling) {
   })
 }
 
-fn main() {
-  for filling in Filling.all { check(:small, filling) }
-}
+// slow/every_filling.stet tries them all.
+fn main() { check(:small, :traded_titles) }
