@@ -4,7 +4,7 @@ import json
 import tasks
 import web
 import ./driver { start_board }
-import ./filling { Board, Job, Memory, new_script, notice, password, send, with_empty_board }
+import ./filling { Board, Job, Memory, clearing, filler, until_full, new_script, notice, password, send, with_empty_board }
 
 fn weekly(title: Str) -> Job {
   Job { title, windows: List.filled_by(10, i => notice(i).on("svc{i}")) }
@@ -44,4 +44,53 @@ fn check_unchanged_job() {
   })
 }
 
-fn main() { check_unchanged_job() }
+// The requests that can be sent for ever without adding anything.
+pub type Repeat = small_job | large_job | new_title | moved_window | empty_clearing
+
+fn send_repeat(script: web.Client, repeat: Repeat, i: Int) -> u16? {
+  job = match repeat {
+    :small_job => weekly("Weekly")
+    :large_job => filler(0)
+    :new_title => weekly(i.zero_pad(6))
+    :moved_window => Job { title: "Weekly", windows: [notice(i).on("svc0")] }
+    :empty_clearing => return send(script, "POST", "/components/unused/clear", clearing, "{i}")
+  }
+
+  send(script, "PUT", "/jobs/repeated", json.encode(job), "{i}")
+}
+
+// The board starts with the fewest jobs that must fit, which leaves it little room.
+pub fn check_any_flood(repeat: Repeat, script_count: Int) {
+  with_empty_board(:small, (board, _) => {
+    scripts = List.filled_by(script_count, _ => new_script(board.admin, board.url))
+    board.load("db")
+    jobs = until_full(limit: Memory.small.jobs, i => board.put("j{i}", filler(i)))
+    if jobs != Memory.small.jobs or board.put("own", weekly("Weekly")) != 201 {
+      panic("too few jobs fit")
+    }
+
+    _ = send_repeat(scripts[0], repeat, 0)
+    count = if repeat == :large_job { 2_000 } else { 40_000 }
+    flood(scripts, count, (script, i) => send_repeat(script, repeat, i))
+    pages = board.open_pages(Memory.small.pages)
+
+    // Another script announces an outage in each way, and clears.
+    check_outage(board, "outage")
+    check_outage(board, none)
+    outage = json.encode(Job { title: "Outage", windows: [notice(0, "outage").on("svc0")] })
+    if send(board.script, "PUT", "/jobs/new", outage, "new") != 201
+        or send(board.script, "PUT", "/jobs/own", outage, "own") != 200 {
+      panic("a job's outage was refused with {pages.size} pages open")
+    }
+
+    if send(board.script, "POST", "/components/db/clear", clearing, "clear") != 200 {
+      panic("a clearing was refused with {pages.size} pages open")
+    }
+  })
+}
+
+// slow/every_flood.stet tries them all.
+fn main() {
+  check_unchanged_job()
+  check_any_flood(:new_title, script_count: 50)
+}
