@@ -1,7 +1,7 @@
 # Notes
 
 ## Open questions
-None.
+- **May the board limit a request's headers to 8 KB?** They may take 32 KB today, and the room for pages doesn't cover every connection's sending that much. If they do, on a full board whose room for keys is used up too, the largest timelines get 503, against rule 19. It's left as it is, since a lower limit would turn away readers who have large cookies.
 
 ## Rules that must always hold
 1. A timeline covers exactly the time that its component's notices cover, and its pieces never overlap.
@@ -23,6 +23,7 @@ None.
 17. A clearing takes effect in full or not at all, through any refusal, race or crash.
 18. A component whose reasons have changed never keeps its revision, even if a rollback changed them.
 19. However full the board lets itself get, and however many pages are open, a lone caller can read any timeline or clear past notices, and the admin can log in.
+20. Repeating a request that adds nothing never makes the board refuse another script's outage.
 
 ## Other rules
 - A notice or a piece includes its start and not its end, so an empty one is refused.
@@ -41,10 +42,11 @@ None.
 - A component gets a new revision just when its notices or reasons change. So sending a job again changes none, even with its windows in another order, and nor does a clearing that withdraws nothing, or a restart. But the first start after an earlier release has run gives every component a new one.
 - Past notices don't expire. A timeline includes them until they're withdrawn.
 - A component may have 10,000 notices, past ones included, and the team 1,000 keys. One more gets 409, even if it's an outage. A job's windows count, and the limit is judged on the result, so a job on a full component can still move.
-- Components and jobs aren't limited. If they fill the board's memory, every post gets 507 until notices are withdrawn, and so does a job that's new or takes more room, as it does with more windows, or with one moved to a component that had no notices. Cancelling a job and clearing still work. Where a component's reasons are already past their limit, a job is only refused if it makes them larger. Room that's freed may not show until more is.
+- Components and jobs aren't limited. If they fill the board's memory, every post gets 507 until notices are withdrawn, and so does a job that's new or takes more room, as it does with more windows, or with one moved to a component that had no notices. Cancelling a job and clearing still work. Where a component's reasons are already past their limit, a job is only refused if it makes them larger. Room that's freed may not show until more is, and that goes for the room of closed pages and expired `Idempotency-Key`s too. So on a board that's over nine tenths full, a crowd of pages can leave it counting as full.
 - `/events` may send one event for several changes, or one for a notice that left its timeline as it was.
 - Revisions aren't consecutive, and can go back when a backup is restored. Those given out after a restore are still new, as long as the machine's clock hasn't been set back.
 - An `Idempotency-Key` lasts a day, and belongs to the API key that sent it, so a retry with another API key posts the notice again. A repeat gets the first reply even if its notice has since been withdrawn, or its job changed. But if the board's memory was half full and that reply was over 2,000 bytes, which is about a dozen windows, the repeat gets 409 `already_done`. It changes nothing either way.
+- The 429 for an `Idempotency-Key` that there's no room for has the code `too_many`, and says to retry in an hour. A job that's sent again with its windows in another order counts as changing nothing.
 - A job's body may take 1 MiB, one sent to `/events` a byte, and any other 64 KiB. A larger one gets 413.
 - One address may have 100 event streams open. Past the whole board's limit, which is in README.md, a new stream waits up to 30 seconds and gets 503, or replaces one from the address that has the most. They all end when the drain does.
 - After five wrong passwords in a row from one address, its logins get 429 until the time in `Retry-After`, even with the right password.

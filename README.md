@@ -87,17 +87,29 @@ It answers with how many went, such as `{"withdrawn":2}`. A notice that ends lat
 **A job's notices stay, however old they are,** and aren't counted, since a job is only changed as a whole. To be rid of them, cancel the job, or put it again without those windows.
 
 ## Limits
-The board keeps its data in memory. It counts as full well before that runs out, so that with every page open, a lone caller can still read any timeline or clear past notices, and the admin can log in. A rush of large reads may get 503.
+The board keeps its data in memory. It counts as full well before that runs out, so that from 128M up, with every page open, a lone caller can still read any timeline or clear past notices, and the admin can log in. A rush of large reads may get 503.
 
 | `STET_MEMORY` | 128M | 256M | 1G | In general |
 |-|-|-|-|-|
-| Full at | 64 MiB | 128 MiB | 608 MiB | 5/8 of it, less an eighth more for one request. That eighth is at least 10 MiB, and at most 32 |
+| Full at | 57 MiB | 114 MiB | 541 MiB | 56% of it, less a ninth for one request. That ninth is at least 10 MiB, and at most 29 |
+| So, jobs of 200 windows | 1,050 | 2,300 | 12,400 | Roughly, with short names |
 | Open pages | 192 | 384 | 1,536 | 3 for each 2 MiB, or about a third of the limit on open files if that's fewer |
-| One component's `reasons` | 4.6 MB | any | any | As JSON, 2/5 of the room for one request, less 2 MB for its pieces |
+| Connections | 640 | 1,280 | 5,120 | 5 for each MiB, as the limit on open files allows |
+| One component's `reasons` | 3.9 MB | any | any | As JSON, 3/7 of the room for one request, less 2.5 MB |
+| Room for `Idempotency-Key`s | 6.4 MiB | 12.8 MiB | 51 MiB | A twentieth |
 
 **A full board** answers 507 to a post, and to a job that's new or takes more room. Withdrawing, clearing and cancelling still work.
 
-**A job that would take a component's reasons past their limit** gets 507 too, even if the board has room. At 128M that's about 4,500 windows with the longest titles and names, and 10,000 always fit if titles are at most 200 bytes, with no quotes or backslashes.
+**A job that would take a component's reasons past their limit** gets 507 too, even if the board has room. A reason takes about 120 bytes besides its job's name and title. So at 128M, 10,000 fit if those two come to 260 bytes, and 3,800 of the longest.
+
+**An `Idempotency-Key` is kept for a day,** and never forgotten early. A request whose key there's no room for gets 429 and changes nothing. Send it later, or without a key. A retry of one that was accepted is always answered.
+- An API key may use 100,000 in a day.
+- If the request leaves the board with more notices, as a post or a new job does, its key counts as data.
+- Any other key goes in the room above for up to 25 hours, and takes 320 bytes and 5/4 of its reply. An API key may have no more of that room than is still free, so one gets half of it at most, and the busiest are refused first. Requests that change nothing, such as an unchanged job, are judged as if the room were half its size.
+
+So at 128M, in a day, a script can withdraw about 10,000 notices with keys, or send an unchanged job of ten windows about 700 times.
+
+Hundreds of connections that send very large headers, or only half a request, can take more than the room for pages. Put a proxy that limits and buffers requests in front of a board that strangers can reach.
 
 Data that an earlier release stored, or that was stored with more memory, can be past these limits. The board starts on it, but large requests may get 503 or 507 until you raise `STET_MEMORY`, or cancel some jobs and restart.
 
@@ -110,7 +122,7 @@ Once the board has started with `ADMIN_PASSWORD`, its data has a field, `admin_h
 
 Releases from before jobs refuse to start on data that has one. Their log says how to drop the jobs, which leaves each window as a notice by itself.
 
-The data also has a field, `all_changed_in`, that earlier releases refuse to start on until it's dropped in the same way. That's how the board knows, when you come forward again, to give every component a new revision.
+Every earlier release also refuses to start until it may drop the field `all_changed_in` and the table `key_ledger.bytes`, in the same way. That loses no notice or job. When you come forward again, the missing field tells the board to give every component a new revision.
 
 ## Changing the admin
 The board does what its settings say as it starts, or refuses to start. An empty setting counts as unset.
@@ -137,24 +149,29 @@ Anything else is refused: a password that's under 8 characters or too common, a 
 - **Clearing.** A clearing withdraws exactly those of its component's notices that end by `before` and aren't a job's, and counts them rightly. It never goes ahead if `before` is later than the board's clock, to the millisecond. Every other notice, every job and every other component's revision stay as they were. So no timeline changes from `before` onward, and other components' timelines don't change at all. If it withdraws nothing, no revision changes.
 - **Reasons.** A timeline's reasons show every notice that a job has on the component, with the job's present title, and nothing else. Their order, and that each window gets just one, are only tested.
 - **The list of components.** The stored list always has just the components that have notices. Sending it a page at a time is only tested.
-- **Revisions.** Whenever a component's notices change, or one of its jobs gets a new title, the board's revision rises, and the component gets a new one if it still has notices. No change sets a revision back, or gives a component one that it had before. Three things are only tested: that open pages are told, that posts, withdrawals and jobs leave other components' revisions alone, and what happens after a backup is restored.
+- **Revisions.** Whenever a component's notices change, or one of its jobs gets a new title, the board's revision rises, and the component gets a new one if it still has notices. No change sets a revision back, or gives a component one that it had before. Renewing them all after a rollback gives each one that's later than any it had. These are only tested: that open pages are told, and are sent the right revision; that posts, withdrawals and jobs leave other components' revisions alone; that a rollback is noticed; and what happens after a backup is restored.
 
-**Where the proofs stop.** They say what happens if the board carries a request out, and not that it will. A board whose memory is full can refuse even to show a timeline (see [REVIEWS.md](REVIEWS.md)). That a valid request is carried out, and just once, is only tested. So are reading the request, writing the reply and getting a change safely onto the disk. All but the merge also rely on the store doing what its library says. The proofs about the list and revisions start from an empty board, and those about jobs from a board with no jobs, as all earlier data is.
+**Where the proofs stop.** They say what happens if the board carries a request out, and not that it will. Nothing about memory is proved. That a valid request is carried out, and just once, is only tested. So are reading the request, writing the reply and getting a change safely onto the disk. All but the merge also rely on the store doing what its library says. The proofs about the list and revisions start from an empty board, and those about jobs from a board with no jobs, as all earlier data is.
 
-The compiler also checks the limits in package.stet: only the code for startup, signing in and the admin's routes reads the stored keys and passwords, no change skips its proofs, and only the startup code may call the store's bulk removals.
+The compiler also checks the limits in package.stet: only the code for startup, signing in and the admin's routes reads the stored keys and passwords, no change skips its proofs, scripts' routes write only through the check for room, and only the startup code may call the store's bulk removals.
 
 ## What's checked as it runs
 Nothing is saved if anyone but a key changed a notice or a job, or if a component would go over its limit. These two aren't proved. A notice always ends after it starts. The proved rules about edits, removals, a job's leaving other notices alone, the list and revisions are checked at each change too.
 
 ## What's only tested
-- The routes' paths, statuses and JSON, and which names, titles and times are accepted. Generated posts, withdrawals, clearings, jobs, power failures, deploys and restored backups are compared with a plain list of notices.
+- The routes' paths, statuses and JSON, and which names, titles and times are accepted. Generated posts, withdrawals, clearings, jobs, power failures, deploys, restored backups and imitated rollbacks are compared with a plain list of notices.
 - Readiness fails before the first request is refused, and requests in between are answered.
 - An accepted notice or withdrawal survives crashes, power failures and disk faults, and a retry doesn't post a notice twice.
 - A job is announced, replaced or cancelled whole or not at all, through those same faults. While scripts race for one job, a timeline shows just one version of it.
 - A clearing takes effect in full or not at all, through those faults too. While scripts race to clear, each notice is withdrawn once, and a timeline shows all of a clearing or none of it.
 - Each route is open to just the callers in the table above. A missing, forged or revoked key is refused, even if it's revoked while its request is arriving.
-- After any run of starts, only the admin and the password that were last accepted log in, and only their sessions work. A refused start changes no access and loses no notice, and one that's cut short by a crash or a disk fault takes effect in full or not at all. The password is never saved or logged.
+- After any run of starts, only the admin and the password that were last accepted log in, and only their sessions work. A refused start changes no access and loses no notice, and one that's cut short by a crash or a disk fault takes effect in full or not at all. However its accents are spelled, a password logs in or is refused by the setting's name. It's never saved or logged.
 - A key is never saved or logged, and no reply to a reader or a script gives away that another key was made, or its label. How long a reply takes isn't compared.
 - Open pages end up with the latest timelines and titles. When they fill the board's room for streams, every other route still answers.
 - The limits on keys, event streams, a job's windows and the pages of components and jobs, at and just past each.
 - The built program handles a component with the most notices that it may have, through a race for the last place, a kill, a change of password and a drain. It also serves the most reasons that a timeline can have, and when its memory is full it cancels a job and clears 10,000 notices. A repeat that gets `already_done` changes nothing.
+- The limits on memory, on the built program. Filled in several ways, and with every page open, it serves its largest timeline and list, clears and lets the admin in. After a flood of requests that add nothing, another script's outage is accepted, and the first `Idempotency-Key` is still known.
+
+`stet test --scripts` tries those at 128M. The scripts in slow/ try more kinds and more memory, and take a few minutes each. Run one from an empty folder, since it removes `data`:
+
+    PROGRAM=/path/to/tmp/main PORT=9100 URL=http://127.0.0.1:9100 stet run /path/to/slow/every_flood.stet

@@ -65,6 +65,7 @@ pub fn main() {
   http_config = http.Config {
     max_body: 65_536,
     expected_memory_per_long_call: memory.budget_for_page,
+    max_connections: memory.max_connections(),
     shutdown_delay: drain_time,
     logged_params: ["component", "id"],
     only_origins: page_origins.allowed(),

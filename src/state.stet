@@ -5,6 +5,7 @@ part state_terms
 import server/saved_state { Tx }
 import server/store
 import ./job { Job, PostedWindow, Window, are_as_asked, are_distinct }
+import ./key_ledger { KeyLedger }
 import ./notice { ComponentName, Notice }
 
 // For each component. This limits the work that one request for a timeline can cause.
@@ -29,6 +30,9 @@ pub type State {
   // The revision in which every component counts as changed. An earlier release only starts once it
   // has dropped this field, so it's none just if one of those ran last, or the board is new.
   pub readonly all_changed_in: Int? = none,
+
+  // The Idempotency-Keys of the changes that added no notice.
+  pub key_ledger: KeyLedger = KeyLedger(),
 
   // server/members checks a password only during a request, so startup compares ADMIN_PASSWORD with
   // this second hash. Whatever sets the admin's password has to set this in the same change. It's
@@ -313,7 +317,16 @@ pub State is saved_state.Stored {
   // This runs after every change, whichever route made it. If a rule is broken, nothing is saved.
   fn rules(before: State, after: State, edit tx: Tx) {
     // A new table won't compile until it's listed here.
-    State { notices, jobs, job_of, revisions, last_revision, all_changed_in, admin_hash: _ } = after
+    State {
+      notices,
+      jobs,
+      job_of,
+      revisions,
+      last_revision,
+      all_changed_in,
+      key_ledger: _,
+      admin_hash: _,
+    } = after
 
     by_a_key =
       tx.user_id.starts_with("key:") or notices.all_changes(before.notices, (_, _, _) => false)

@@ -4,7 +4,10 @@ import json
 import tasks
 import web
 import ./driver { start_board }
-import ./filling { Board, Job, Memory, clearing, filler, until_full, new_script, notice, password, send, with_empty_board }
+import ./filling {
+  Board, Job, Memory, clearing, filler, until_full, new_script, notice, password, send,
+  with_empty_board,
+}
 
 fn weekly(title: Str) -> Job {
   Job { title, windows: List.filled_by(10, i => notice(i).on("svc{i}")) }
@@ -51,7 +54,7 @@ fn send_repeat(script: web.Client, repeat: Repeat, i: Int) -> u16? {
   job = match repeat {
     :small_job => weekly("Weekly")
     :large_job => filler(0)
-    :new_title => weekly(i.zero_pad(6))
+    :new_title => weekly("{i}".repeat(1 + i % 3))
     :moved_window => Job { title: "Weekly", windows: [notice(i).on("svc0")] }
     :empty_clearing => return send(script, "POST", "/components/unused/clear", clearing, "{i}")
   }
