@@ -76,9 +76,10 @@ pub fn until_full(limit: Int = system.no_limit, request: concurrent fn(Int) -> u
   var count = 0
   while count < limit {
     first = count
-    for status in tasks.map_index(min(32, limit - first), i => request(first + i)) {
+    for reply in tasks.map_index(min(32, limit - first), i => request(first + i)) {
+      status = reply else panic("a request got no reply")
       if status == 507 { return count }
-      if status != 200 and status != 201 { panic("a request was refused while there was room") }
+      if status != 200 and status != 201 { panic("a request got {status} while there was room") }
       count += 1
     }
   }

@@ -2,7 +2,7 @@
 // request to each route.
 import web
 import ./driver { status_of }
-import ./filling { Board, Job, Memory, Notice, Window, notice, until_full, with_empty_board }
+import ./filling { Board, Job, Memory, Notice, Window, new_script, notice, until_full, with_empty_board }
 
 fn longest_name(number: Int) -> Text { number.zero_pad(100) }
 
@@ -43,15 +43,16 @@ fn fill(board: Board, filling: Filling) {
   _ = match filling {
     :large_jobs => board.fill()
     :new_components => until_full(i => board.post(longest_name(i), notice(0)))
-    :idempotency_keys => until_full(i => board.post("c{i / 10_000}", notice(0), key: "{i}"))
+    :idempotency_keys => {
+      // One API key may only use 100,000.
+      posters = List.filled_by(4, _ => Board { ..board, script: new_script(board.admin, board.url) })
+      until_full(i => posters[i % 4].post("c{i / 10_000}", notice(0), key: "{i}"))
+    }
 
     // These two fill it, and then replace each job with one that has no more text.
     :traded_titles => {
-      window = notice(0).on("c")
-      jobs = until_full(i => board.put("j{i}", Job { title: longest_title, windows: [window] }))
-      until_full(limit: jobs, i => {
-        board.put("j{i}", Job { title: "T", windows: List.filled(22, notice(0).on("{i / 400}")) })
-      })
+      jobs = until_full(i => board.put("j{i}", small_job(i, longest_title, windows: 1)))
+      until_full(limit: jobs, i => board.put("j{i}", small_job(i, "T", windows: 22)))
     }
     :spread_windows => {
       jobs = until_full(i => board.put("j{i}", job_on(_ => longest_name(i / 50))))
@@ -61,6 +62,10 @@ fn fill(board: Board, filling: Filling) {
       )
     }
   }
+}
+
+fn small_job(number: Int, title: Str, windows: Int) -> Job {
+  Job { title, windows: List.filled(windows, notice(0).on("{number / 400}")) }
 }
 
 fn job_on(component_for: fn(Int) -> Text) -> Job {
