@@ -13,6 +13,7 @@ limits src/main.stet
   only src/main may use store.Table.clear, store.Table.remove_range, store.Table.remove_range_by
   // Scripts' changes go through memory.write, which keeps them from taking the room for requests.
   only src/admin, src/memory may use saved_state.Database.write
+  only src/appointment, src/main may use saved_state.Database.change
   // Keys and passwords are kept with the members, so the other routes' modules can't read them.
   only src/admin, src/appointment, src/main may use saved_state.Database.members, server/api_keys, server/members
   // The State has a hash of the admin's password too.
