@@ -45,7 +45,7 @@
 - Components and jobs aren't limited. If they fill the board's memory, every post gets 507 until notices are withdrawn, and so does a job that's new or takes more room, as it does with more windows, or with one moved to a component that had no notices. Cancelling a job and clearing still work. Where a component's reasons are already past their limit, a job is only refused if it makes them larger. Room that's freed may not show until more is, and that goes for the room of closed pages and expired `Idempotency-Key`s too. So on a board that's over nine tenths full, a crowd of pages can leave it counting as full.
 - `/events` may send one event for several changes, or one for a notice that left its timeline as it was.
 - Revisions aren't consecutive, and can go back when a backup is restored. Those given out after a restore are still new, as long as the machine's clock hasn't been set back.
-- An `Idempotency-Key` lasts a day, and belongs to the API key that sent it, so a retry with another API key posts the notice again. A repeat gets the first reply even if its notice has since been withdrawn, or its job changed. But if the board's memory was half full and that reply was over 2,000 bytes, which is about a dozen windows, the repeat gets 409 `already_done`. It changes nothing either way.
+- An `Idempotency-Key` lasts a day, and belongs to the API key that sent it, so a retry with another API key posts the notice again. A repeat gets the first reply even if its notice has since been withdrawn, or its job changed. But if a third of the board's memory was in use and that reply was over 2,000 bytes, which is about a dozen windows, the repeat gets 409 `already_done`. It changes nothing either way.
 - The 429 for an `Idempotency-Key` that there's no room for has the code `too_many`, and says to retry in an hour. A job that's sent again with its windows in another order counts as changing nothing.
 - A job's body may take 1 MiB, one sent to `/events` a byte, and any other 64 KiB. A larger one gets 413.
 - One address may have 100 event streams open. Past the whole board's limit, which is in README.md, a new stream waits up to 30 seconds and gets 503, or replaces one from the address that has the most. They all end when the drain does.

@@ -75,7 +75,7 @@ Cancel it:
 
 A refused job changes nothing. A 400 names the `field`, and a 409 the `component` that would have too many notices.
 
-**If a retry gets 409 `already_done`,** the first request was carried out, and the retry changed nothing. The board just didn't keep the first reply, as happens to a large one once its memory is half full. Count it as a success, and read `GET /jobs/NAME` if you need the ids. That shows the job as it is now, or 404 if it has been cancelled since. Don't send it again under a new key, which could undo someone's later change.
+**If a retry gets 409 `already_done`,** the first request was carried out, and the retry changed nothing. The board just didn't keep the first reply, as happens to a large one once a third of its memory is in use. Count it as a success, and read `GET /jobs/NAME` if you need the ids. That shows the job as it is now, or 404 if it has been cancelled since. Don't send it again under a new key, which could undo someone's later change.
 
 ## Clearing past notices
 Past notices never expire, and they count toward a component's 10,000. To withdraw those that ended by a given time, all at once:
@@ -105,7 +105,7 @@ The board keeps its data in memory. It counts as full well before that runs out,
 **An `Idempotency-Key` is kept for a day,** and never forgotten early. A request whose key there's no room for gets 429 and changes nothing. Send it later, or without a key. A retry of one that was accepted is always answered.
 - An API key may use 100,000 in a day.
 - If the request leaves the board with more notices, as a post or a new job does, its key counts as data.
-- Any other key goes in the room above for up to 25 hours, and takes 320 bytes and 5/4 of its reply. An API key may have no more of that room than is still free, so one gets half of it at most, and the busiest are refused first. Requests that change nothing, such as an unchanged job, are judged as if the room were half its size.
+- Any other key goes in the room above for up to 25 hours, and takes 320 bytes and 5/4 of the reply that's kept. An API key may have no more of that room than is still free, so one gets half of it at most, and the busiest are refused first. Requests that change nothing, such as an unchanged job, are judged as if the room were half its size.
 
 So at 128M, in a day, a script can withdraw about 10,000 notices with keys, or send an unchanged job of ten windows about 700 times.
 

@@ -66,11 +66,13 @@ fn too_many_keys() -> error.Error {
   error.with_retry_after(refusal, 1h)  // The ledger only forgets on the hour.
 }
 
+// Large replies that are kept for repeats take room from the data. The server library stops keeping
+// them at 50% of the limit, but the board is about full by then.
+const large_reply = 2_000
+const percent_for_large_replies = 33
+
 // A little more than the bytes that the server library keeps for a key.
-fn key_size(reply: Response, is_half_full: Bool) -> Int {
-  size = reply.bytes()?.size else 0
-  320 + if is_half_full and size > 2_000 { 0 } else { size + size / 4 }
-}
+fn key_size(kept_reply_size: Int) -> Int { 320 + kept_reply_size / 4 * 5 }
 
 // Makes a script's change, if there's room for what it adds and for its Idempotency-Key. A repeat
 // is answered before either is asked.
@@ -80,7 +82,8 @@ pub inline fn write(
   change: saved_state.Edit<State, Response>,
 ) -> Response {
   // A change can't ask these.
-  (was_full, was_half_full) = (is_full(), serving.lasts_past(50, 0))
+  was_full = is_full()
+  keeps_large_reply = not serving.lasts_past(percent_for_large_replies, 0)
   memory_limit = runtime.read(:memory_limit)
   has_key = request.header("idempotency-key") is not none
 
@@ -89,13 +92,20 @@ pub inline fn write(
     reply = change(edit state, edit tx)
     if reply.status >= 400 { return reply }
     if was_full and state.has_grown(before) { fail no_room() }
+    if not has_key { return reply }
+
+    var kept_size = reply.bytes()?.size else 0
+    if kept_size > large_reply and not keeps_large_reply {
+      tx.mark_response_secret()  // A repeat then gets already_done.
+      kept_size = 0
+    }
 
     adds_notices = state.notices.size() > before.notices.size()
-    if has_key and not adds_notices and memory_limit is some(limit) {
+    if not adds_notices and memory_limit is some(limit) {
       // Requests that change nothing only get half, so they can't keep out those that do.
       is_change = state.last_revision != before.last_revision
       room = if is_change { room_for_keys(limit) } else { room_for_keys(limit) / 2 }
-      if not state.key_ledger.try_add(tx.user_id, key_size(reply, was_half_full), room, tx.now) {
+      if not state.key_ledger.try_add(tx.user_id, key_size(kept_size), room, tx.now) {
         fail too_many_keys()
       }
     }

@@ -1,5 +1,6 @@
 // A full board goes on answering, with as many pages open as it takes.
-import ./filling { Job, Memory, notice, with_empty_board }
+import json
+import ./filling { Job, Memory, filler, notice, send, until_full, with_empty_board }
 
 pub fn check_with_pages(memory: Memory) {
   with_empty_board(memory, (board, _) => {
@@ -11,6 +12,15 @@ pub fn check_with_pages(memory: Memory) {
     board.check_admin()
     board.check_clearing("db")
     if pages.size < memory.pages / 2 { panic("too few pages fit") }
+  })
+}
+
+// A key keeps its reply too. 1,262 such jobs fitted before the board kept room for pages.
+fn check_jobs_with_keys() {
+  with_empty_board(:small, (board, _) => {
+    board.load("db")
+    jobs = until_full(i => send(board.script, "PUT", "/jobs/j{i}", json.encode(filler(i)), "{i}"))
+    if jobs < 631 { panic("too few jobs fit") }
   })
 }
 
@@ -44,6 +54,7 @@ pub fn check_many_reasons(memory: Memory, title: Str) {
 
 fn main() {
   check_with_pages(:small)
+  check_jobs_with_keys()
   check_many_reasons(:small, "Quarterly kernel patching of the primary database hosts")
   check_many_reasons(:small, long_title)
 }

@@ -2,7 +2,9 @@
 // request to each route.
 import web
 import ./driver { status_of }
-import ./filling { Board, Job, Memory, Notice, Window, new_script, notice, until_full, with_empty_board }
+import ./filling {
+  Board, Job, Memory, Notice, Window, new_script, notice, until_full, with_empty_board,
+}
 
 fn longest_name(number: Int) -> Text { number.zero_pad(100) }
 
@@ -45,7 +47,8 @@ fn fill(board: Board, filling: Filling) {
     :new_components => until_full(i => board.post(longest_name(i), notice(0)))
     :idempotency_keys => {
       // One API key may only use 100,000.
-      posters = List.filled_by(4, _ => Board { ..board, script: new_script(board.admin, board.url) })
+      posters =
+        List.filled_by(4, _ => Board { ..board, script: new_script(board.admin, board.url) })
       until_full(i => posters[i % 4].post("c{i / 10_000}", notice(0), key: "{i}"))
     }
 

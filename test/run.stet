@@ -129,17 +129,17 @@ fn check_most_reasons(script: web.Client, reader: web.Client) {
   }
 }
 
-// Puts a large job, and repeats that. The reply is only kept while memory is under half full.
-fn check_large_repeat(script: web.Client, number: Int, is_half_full: Bool) {
+// Puts a large job, and repeats that. The reply is only kept while there is plenty of memory.
+fn check_large_repeat(script: web.Client, number: Int, is_memory_short: Bool) {
   path: Url = "/jobs/{longest_name(number)}"
   (key, body) = ("{number}", job_body(number, i => longest_name(i + 1)))
   request = web.Request { method: "PUT", headers: [("idempotency-key", key)], body: :json(body) }
-  if status_of(script, path, request) != if is_half_full { 200 } else { 201 } {
+  if status_of(script, path, request) != if is_memory_short { 200 } else { 201 } {
     panic("a job was refused")
   }
 
   :response(repeat) = script.send(path, request) else panic("a repeat got no reply")
-  is_right = if is_half_full {
+  is_right = if is_memory_short {
     repeat.status == 409 and repeat.body.contains("already_done")
   } else {
     repeat.status == 201
@@ -245,7 +245,7 @@ fn main() {
   check_most_reasons(script, reader)
   fill_with_past(script)
   put_small_jobs(script)
-  check_large_repeat(script, 10_000, is_half_full: false)
+  check_large_repeat(script, 10_000, is_memory_short: false)
   check_full_memory(script)
   check_clearing_when_full(script)
   _ = exec.stop(board, :kill, 0s)
@@ -253,7 +253,7 @@ fn main() {
   // With less memory, it's as full as earlier releases let it get.
   board = start_board(changed_password, memory: "176M")
   if post(script, window(0, 1, "outage"), "cache") != 507 { panic("an overfull board took more") }
-  check_large_repeat(script, 102, is_half_full: true)
+  check_large_repeat(script, 102, is_memory_short: true)
   _ = exec.stop(board, :kill, 0s)
 
   board = start_board(changed_password)
