@@ -75,7 +75,7 @@ Cancel it:
 
 A refused job changes nothing. A 400 names the `field`, and a 409 the `component` that would have too many notices.
 
-**If a retry gets 409 `already_done`,** the first request was carried out, and the retry changed nothing. The board just didn't keep the first reply, as happens to a large one once a third of its memory is in use. Count it as a success, and read `GET /jobs/NAME` if you need the ids. That shows the job as it is now, or 404 if it has been cancelled since. Don't send it again under a new key, which could undo someone's later change.
+**If a retry gets 409 `already_done`,** the first request was carried out, and the retry changed nothing. The board just didn't keep the first reply, as happens to one of over 2,000 bytes, or about a dozen windows, once a third of its memory is in use. Count it as a success, and read `GET /jobs/NAME` if you need the ids. That shows the job as it is now, or 404 if it has been cancelled since. Don't send it again under a new key, which could undo someone's later change.
 
 ## Clearing past notices
 Past notices never expire, and they count toward a component's 10,000. To withdraw those that ended by a given time, all at once:
