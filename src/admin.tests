@@ -227,6 +227,14 @@ test "an old session needs the password to make a key" {
   })
 }
 
+test "the admin may have 20 sessions, and one more ends the least recently used" {
+  with_board(() => {
+    sessions = List.filled_by(21, _ => as_admin())
+    expect sessions[0].get("/keys").status() == 401
+    for session in sessions[1..] { expect session.get("/keys").status() == 200 }
+  })
+}
+
 test "after five wrong passwords in a row, a login gets 429 until it's time to try again" {
   with_board(() => {
     for _ in 0..5 {

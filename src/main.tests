@@ -7,7 +7,7 @@ import server/scenarios {
 }
 import ./scenes {
   as_admin, at_hour, list_of, new_script, open_page, pieces_of, post, window, with_board, withdraw,
-  put_job, window_on, clear, past,
+  put_job, window_on, clear, past, job_body, notice_ids,
 }
 
 with scenarios
@@ -140,6 +140,37 @@ test "when two scripts withdraw one notice, only one succeeds, and its twin stay
 
     expect statuses.sorted() == [204, 404]
     expect pieces_of("db") == list_of([window(1, 2, "outage")])
+  })
+}
+
+test "a body may take 64 KiB, a job's 1 MiB, and one sent to /events a byte" {
+  with_board(() => {
+    (script, notice) = (new_script(), window(1, 2, "degraded"))
+    expect post(script, "db", notice.pad_end(65_536)).status() == 201
+    expect post(script, "db", notice.pad_end(65_537)).status() == 413
+
+    job = job_body("Upgrade", [window_on("db", 1, 2, "degraded")])
+    expect script.put("/jobs/largest", job.pad_end(1_048_576)).status() == 201
+    expect script.put("/jobs/too-large", job.pad_end(1_048_577)).status() == 413
+    expect notice_ids(script, "db").size == 2
+
+    expect anonymous().call("GET", "/events", "\{}").status() == 413
+  })
+}
+
+test "an Idempotency-Key belongs to one API key, and its reply outlasts the notice" {
+  with_board(() => {
+    (script, other_script, body) = (new_script(), new_script(), window(1, 2, "degraded"))
+    first = post(script.with_header("idempotency-key", "a"), "db", body)
+    second = post(other_script.with_header("idempotency-key", "a"), "db", body)
+    expect first.status() == 201 and second.status() == 201
+    expect second.text_at("id") != first.text_at("id")
+    expect notice_ids(script, "db") == [first.text_at("id"), second.text_at("id")]
+
+    expect withdraw(script, "db", first).status() == 204
+    repeat = post(script.with_header("idempotency-key", "a"), "db", body)
+    expect repeat.status() == 201 and repeat.body == first.body
+    expect notice_ids(script, "db") == [second.text_at("id")]
   })
 }
 
