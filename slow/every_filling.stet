@@ -1,5 +1,5 @@
 // The check of test/fullest_board.stet, for every way to fill the board.
-import ../test/filling { Memory }
+import ../test/driver { Memory }
 import ../test/fullest_board { Filling }
 
 fn main() {

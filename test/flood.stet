@@ -1,44 +1,40 @@
 // Requests that add nothing, each with a new Idempotency-Key, don't keep outages off the board.
-import exec
 import json
 import tasks
-import web
-import ./driver { start_board }
-import ./filling {
-  Board, Job, Memory, clearing, filler, until_full, new_script, notice, password, send,
-  with_empty_board,
-}
+import ./driver { Board, Memory, restart, until_full, with_empty_board }
+import ./samples { Job, filler, full_clearing, notice }
 
 fn weekly(title: Str) -> Job {
   Job { title, windows: List.filled_by(10, i => notice(i).on("svc{i}")) }
 }
 
 // Makes requests 1 to `count`, with the scripts in turn.
-fn flood(scripts: [web.Client], count: Int, request: concurrent fn(web.Client, Int) -> u16?) {
+fn flood(scripts: [Board], count: Int, request: concurrent fn(Board, Int) -> u16?) {
   statuses = tasks.map_index(count, max_tasks: 32, i => request(scripts[i % scripts.size], i + 1))
   if not statuses.all(status => status == 200 or status == 429) { panic("a repeat failed") }
 }
 
-fn check_outage(board: Board, key: Str?) {
-  if board.post("gateway", notice(0, "outage"), key) != 201 { panic("an outage was refused") }
+fn check_outage(board: Board, idempotency_key: Str?) {
+  if board.post("gateway", notice(0, "outage"), idempotency_key) != 201 {
+    panic("an outage was refused")
+  }
 }
 
 fn check_unchanged_job() {
   with_empty_board(:small, (board, process) => {
-    scripts = List.filled_by(50, _ => new_script(board.admin, board.url))
-    board.load("db")
-    body = json.encode(weekly("Weekly"))
-    if send(scripts[0], "PUT", "/jobs/weekly", body, "0") != 201 { panic("the job was refused") }
-    flood(scripts, 49_999, (script, i) => send(script, "PUT", "/jobs/weekly", body, "{i}"))
+    scripts = List.filled_by(50, _ => board.with_new_script())
+    board.fill_component("db")
+    job = weekly("Weekly")
+    if scripts[0].put("weekly", job, "0") != 201 { panic("the job was refused") }
+    flood(scripts, 49_999, (script, i) => script.put("weekly", job, "{i}"))
     check_outage(board, "outage")
     check_outage(board, none)
     board.check_list("db")
     board.check_clearing("db")
 
     if board.put("weekly", weekly("Renamed")) != 200 { panic("a new title was refused") }
-    _ = exec.stop(process, :kill, 0s)
-    process = start_board(password, Memory.small.setting)
-    if send(scripts[0], "PUT", "/jobs/weekly", body, "0") != 201
+    restart(edit process, Memory.small.setting)
+    if scripts[0].put("weekly", job, "0") != 201
         or board.script.get_json<Job>("/jobs/weekly").title != "Renamed" {
       panic("an Idempotency-Key was forgotten")
     }
@@ -50,23 +46,28 @@ fn check_unchanged_job() {
 // The requests that can be sent for ever without adding anything.
 pub type Repeat = small_job | large_job | new_title | moved_window | empty_clearing
 
-fn send_repeat(script: web.Client, repeat: Repeat, i: Int) -> u16? {
+fn send_clearing(script: Board, component: Str, idempotency_key: Str) -> u16? {
+  body = json.encode(full_clearing())
+  script.send("POST", "/components/{component}/clear", body, idempotency_key)?.status
+}
+
+fn send_repeat(script: Board, repeat: Repeat, i: Int) -> u16? {
   job = match repeat {
     :small_job => weekly("Weekly")
     :large_job => filler(0)
     :new_title => weekly("{i}".repeat(1 + i % 3))
     :moved_window => Job { title: "Weekly", windows: [notice(i).on("svc0")] }
-    :empty_clearing => return send(script, "POST", "/components/unused/clear", clearing, "{i}")
+    :empty_clearing => return send_clearing(script, "unused", "{i}")
   }
 
-  send(script, "PUT", "/jobs/repeated", json.encode(job), "{i}")
+  script.put("repeated", job, "{i}")
 }
 
 // The board starts with the fewest jobs that must fit, which leaves it little room.
 pub fn check_any_flood(repeat: Repeat, script_count: Int) {
   with_empty_board(:small, (board, _) => {
-    scripts = List.filled_by(script_count, _ => new_script(board.admin, board.url))
-    board.load("db")
+    scripts = List.filled_by(script_count, _ => board.with_new_script())
+    board.fill_component("db")
     jobs = until_full(limit: Memory.small.jobs, i => board.put("j{i}", filler(i)))
     if jobs != Memory.small.jobs or board.put("own", weekly("Weekly")) != 201 {
       panic("too few jobs fit")
@@ -80,13 +81,12 @@ pub fn check_any_flood(repeat: Repeat, script_count: Int) {
     // Another script announces an outage in each way, and clears.
     check_outage(board, "outage")
     check_outage(board, none)
-    outage = json.encode(Job { title: "Outage", windows: [notice(0, "outage").on("svc0")] })
-    if send(board.script, "PUT", "/jobs/new", outage, "new") != 201
-        or send(board.script, "PUT", "/jobs/own", outage, "own") != 200 {
+    outage = Job { title: "Outage", windows: [notice(0, "outage").on("svc0")] }
+    if board.put("new", outage, "new") != 201 or board.put("own", outage, "own") != 200 {
       panic("a job's outage was refused with {pages.size} pages open")
     }
 
-    if send(board.script, "POST", "/components/db/clear", clearing, "clear") != 200 {
+    if send_clearing(board, "db", "clear") != 200 {
       panic("a clearing was refused with {pages.size} pages open")
     }
   })

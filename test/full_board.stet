@@ -1,11 +1,11 @@
 // A full board goes on answering, with as many pages open as it takes.
-import json
-import ./filling { Job, Memory, filler, notice, send, until_full, with_empty_board }
+import ./driver { Memory, until_full, with_empty_board }
+import ./samples { Job, filler, longest_title, notice }
 
 pub fn check_with_pages(memory: Memory) {
   with_empty_board(memory, (board, _) => {
-    board.load("db")
-    if board.fill() < memory.jobs { panic("too few jobs fit") }
+    board.fill_component("db")
+    if board.fill_memory() < memory.jobs { panic("too few jobs fit") }
     pages = board.open_pages(memory.pages)
     _ = board.check_timeline("db", pieces: 10_000, reasons: 0)
     board.check_list("db")
@@ -15,16 +15,15 @@ pub fn check_with_pages(memory: Memory) {
   })
 }
 
-// A key keeps its reply too. 1,262 such jobs fitted before the board kept room for pages.
-fn check_jobs_with_keys() {
+// An Idempotency-Key keeps its reply too. 1,262 such jobs fitted before the board kept room for
+// pages.
+fn check_jobs_with_idempotency_keys() {
   with_empty_board(:small, (board, _) => {
-    board.load("db")
-    jobs = until_full(i => send(board.script, "PUT", "/jobs/j{i}", json.encode(filler(i)), "{i}"))
+    board.fill_component("db")
+    jobs = until_full(i => board.put("j{i}", filler(i), "{i}"))
     if jobs < 631 { panic("too few jobs fit") }
   })
 }
-
-pub const long_title = "🔧".repeat(200)
 
 pub fn check_many_reasons(memory: Memory, title: Str) {
   with_empty_board(memory, (board, _) => {
@@ -33,14 +32,14 @@ pub fn check_many_reasons(memory: Memory, title: Str) {
       board.put("r{number}", Job { title, windows })
     })
 
-    may_refuse = memory == :small and title == long_title
+    may_refuse = memory == :small and title == longest_title
     if not statuses.all(status => status == 201 or (may_refuse and status == 507)) {
       panic("a job was refused")
     }
 
     count = 200 * statuses.count(status => status == 201)
     read_timeline = board.check_timeline("db", pieces: count, reasons: count)
-    _ = board.fill()
+    _ = board.fill_memory()
     for page_count in [0, memory.pages] {
       pages = board.open_pages(page_count)
       for _ in 0..10 {
@@ -54,7 +53,7 @@ pub fn check_many_reasons(memory: Memory, title: Str) {
 
 fn main() {
   check_with_pages(:small)
-  check_jobs_with_keys()
+  check_jobs_with_idempotency_keys()
   check_many_reasons(:small, "Quarterly kernel patching of the primary database hosts")
-  check_many_reasons(:small, long_title)
+  check_many_reasons(:small, longest_title)
 }

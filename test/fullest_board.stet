@@ -1,14 +1,8 @@
 // However the board is filled, and with the pages that take the most, it answers the largest
 // request to each route.
-import web
-import ./driver { status_of }
-import ./filling {
-  Board, Job, Memory, Notice, Window, new_script, notice, until_full, with_empty_board,
-}
+import ./driver { Board, Memory, until_full, with_empty_board }
+import ./samples { Job, Notice, Window, longest_name, longest_title, max_notices, notice }
 
-fn longest_name(number: Int) -> Text { number.zero_pad(100) }
-
-const longest_title = "🔧".repeat(200)
 const busiest = "a".repeat(100)
 const cleared = "z".repeat(100)
 
@@ -25,42 +19,40 @@ fn longest_notice(number: Int) -> Notice {
 // Every reason has a job and a title of its own, and posts take any places that jobs are refused.
 // Returns the number of reasons.
 fn put_largest_timeline(board: Board) -> Int {
-  _ = until_full(limit: 10_000, number => {
+  _ = until_full(limit: max_notices, number => {
     windows: List<Window> = [longest_notice(number).on(busiest)]
     board.put(longest_name(number), Job { title: longest_title, windows })
   })
 
-  refused = List
-    .filled_by(10_000, i => i)
-    .filter(number => status_of(board.script, "/jobs/{longest_name(number)}") == 404)
+  refused = List.filled_by(max_notices, i => i).filter(i => board.lacks_job(longest_name(i)))
 
   posted = until_full(limit: refused.size, i => board.post(busiest, longest_notice(refused[i])))
   if posted != refused.size { panic("a notice was refused while there was room") }
-  10_000 - refused.size
+  max_notices - refused.size
 }
 
 pub type Filling = large_jobs | new_components | idempotency_keys | traded_titles | spread_windows
 
-fn fill(board: Board, filling: Filling) {
+fn fill_by(board: Board, filling: Filling) {
   _ = match filling {
-    :large_jobs => board.fill()
+    :large_jobs => board.fill_memory()
     :new_components => until_full(i => board.post(longest_name(i), notice(0)))
     :idempotency_keys => {
       // One API key may only use 100,000.
-      posters =
-        List.filled_by(4, _ => Board { ..board, script: new_script(board.admin, board.url) })
-      until_full(i => posters[i % 4].post("c{i / 10_000}", notice(0), key: "{i}"))
+      posters = List.filled_by(4, _ => board.with_new_script())
+      until_full(i => posters[i % 4].post("c{i / max_notices}", notice(0), idempotency_key: "{i}"))
     }
 
     // These two fill it, and then replace each job with one that has no more text.
     :traded_titles => {
       jobs = until_full(i => board.put("j{i}", small_job(i, longest_title, windows: 1)))
-      until_full(limit: jobs, i => board.put("j{i}", small_job(i, "T", windows: 22)))
+      until_full(limit: jobs, accepted: 200, i => board.put("j{i}", small_job(i, "T", windows: 22)))
     }
     :spread_windows => {
       jobs = until_full(i => board.put("j{i}", job_on(_ => longest_name(i / 50))))
       until_full(
         limit: jobs,
+        accepted: 200,
         i => board.put("j{i}", job_on(w => longest_name(1_000 * (i + 1) + w))),
       )
     }
@@ -78,9 +70,12 @@ fn job_on(component_for: fn(Int) -> Text) -> Job {
 pub fn check(memory: Memory, filling: Filling) {
   with_empty_board(memory, (board, _) => {
     reasons = put_largest_timeline(board)
-    if memory != :small and reasons != 10_000 { panic("a job was refused while there was room") }
-    board.load(cleared)
-    fill(board, filling)
+    if memory != :small and reasons != max_notices {
+      panic("a job was refused while there was room")
+    }
+
+    board.fill_component(cleared)
+    fill_by(board, filling)
     pages = board.open_pages(memory.pages, padding: 32_000)
 
     _ = board.check_timeline(busiest, pieces: 19_999, reasons)
@@ -88,10 +83,7 @@ pub fn check(memory: Memory, filling: Filling) {
     for list in ["components", "jobs"] { _ = board.script.get("/{list}") }
     board.check_admin()
     board.check_clearing(cleared)
-    if status_of(board.script, "/jobs/{longest_name(0)}", web.Request { method: "DELETE" }) != 204 {
-      panic("a full board didn't cancel a job")
-    }
-
+    if board.cancel(longest_name(0)) != 204 { panic("a full board didn't cancel a job") }
     if pages.size < memory.pages / 2 { panic("too few pages fit") }
   })
 }
