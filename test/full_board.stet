@@ -1,6 +1,7 @@
 // A full board goes on answering, with as many pages open as it takes.
+import tasks
 import ./driver { Memory, until_full, with_empty_board }
-import ./samples { Job, filler, longest_title, notice }
+import ./samples { Job, Reason, filler, largest_job, longest_name, longest_title, notice }
 
 pub fn check_with_pages(memory: Memory) {
   with_empty_board(memory, (board, _) => {
@@ -51,9 +52,39 @@ pub fn check_many_reasons(memory: Memory, title: Str) {
   })
 }
 
+// More jobs race for one component than it has room for.
+fn check_race_for_reasons() {
+  with_empty_board(:medium, (board, _) => {
+    board.fill_component("db")
+    component = longest_name(0)
+    jobs = List.filled_by(60, number => largest_job(number, _ => component))
+    statuses = tasks.map_index(jobs.size, max_tasks: 16, i => board.put(longest_name(i), jobs[i]))
+    if statuses.count(status => status == 201) != 50
+        or statuses.count(status => status == 409) != 10 {
+      panic("the room didn't go to just 50 jobs")
+    }
+
+    var expected = List<Reason>()
+    for number, status in statuses {
+      if status != 201 { continue }
+      for window in jobs[number].windows {
+        expected.push(Reason {
+          job: longest_name(number),
+          title: longest_title,
+          start: window.start,
+        })
+      }
+    }
+
+    expected.sort_by(reason => reason.start)
+    if board.timeline(component).reasons != expected { panic("the reasons are wrong") }
+  })
+}
+
 fn main() {
   check_with_pages(:small)
   check_jobs_with_idempotency_keys()
   check_many_reasons(:small, "Quarterly kernel patching of the primary database hosts")
   check_many_reasons(:small, longest_title)
+  check_race_for_reasons()
 }

@@ -22,9 +22,9 @@ pub fn longest_name(number: Int, prefix: Str = "") -> Text {
 }
 
 // The samples' times are in the past, so that they can be cleared.
-pub fn at_minute(minute: Int) -> Moment {
-  (time.parse("2026-03-02T00:00:00Z") else panic("it's a time")) + 1m * minute
-}
+const first_minute = time.parse("2026-03-02T00:00:00Z") else panic("it's a time")
+
+fn at_minute(minute: Int) -> Moment { first_minute + 1m * minute }
 
 pub fn notice_between(from_minute: Int, to_minute: Int, impact: Str) -> Notice {
   Notice { start: at_minute(from_minute), end: at_minute(to_minute), impact }
@@ -46,4 +46,14 @@ pub fn full_clearing() -> Clearing { Clearing { before: at_minute(2 * max_notice
 pub fn filler(number: Int) -> Job {
   windows = List.filled_by(max_windows, i => notice(i).on("c{number / 40}-{i % 20}"))
   Job { title: "T", windows }
+}
+
+// A job of the largest size. Its windows take turns with those of the 49 jobs around it.
+pub fn largest_job(number: Int, component_for: fn(Int) -> Text) -> Job {
+  windows = List.filled_by(max_windows, i => {
+    minute = 50 * i + number % 50
+    notice_between(minute, minute + 1, "partial_outage").on(component_for(i))
+  })
+
+  Job { title: longest_title, windows }
 }
