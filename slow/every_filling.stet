@@ -1,9 +1,9 @@
-// The check of test/fullest_board.stet, for every way to fill the board.
+// The check of test/worst_case.stet, for every way to fill the board.
 import ../test/driver { Memory }
-import ../test/fullest_board { Filling }
+import ../test/worst_case { Filling }
 
 fn main() {
   for memory in [Memory.small, Memory.medium] {
-    for filling in Filling.all { fullest_board.check(memory, filling) }
+    for filling in Filling.all { worst_case.check(memory, filling) }
   }
 }

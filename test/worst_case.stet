@@ -1,4 +1,4 @@
-// However the board is filled, and with the pages that take the most, it answers the largest
+// However the board is filled, and with the pages that take the most memory, it answers the largest
 // request to each route.
 import ./driver { Board, Memory, until_full, with_empty_board }
 import ./samples { Job, Notice, Window, longest_name, longest_title, max_notices, notice }

@@ -1,4 +1,5 @@
-// A full board goes on answering, with as many pages open as it takes.
+// As many jobs, pages and reasons fit as should, and the board still answers once they're there. It
+// fills the board in ordinary ways, where worst_case.stet tries those that take the most memory.
 import tasks
 import ./driver { Memory, until_full, with_empty_board }
 import ./samples { Job, Reason, filler, largest_job, longest_name, longest_title, notice }
