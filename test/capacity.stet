@@ -2,7 +2,9 @@
 // fills the board in ordinary ways, where worst_case.stet tries those that take the most memory.
 import tasks
 import ./driver { Memory, until_full, with_empty_board }
-import ./samples { Job, Reason, filler, largest_job, longest_name, longest_title, notice }
+import ./samples {
+  Job, Reason, filler, largest_job, longest_name, longest_title, max_windows, notice,
+}
 
 pub fn check_with_pages(memory: Memory) {
   with_empty_board(memory, (board, _) => {
@@ -27,19 +29,21 @@ fn check_jobs_with_idempotency_keys() {
   })
 }
 
+// Has the most windows, which come after those of the job with the number before.
+fn job_on(component: Str, number: Int, title: Str = longest_title) -> Job {
+  windows = List.filled_by(max_windows, i => notice(max_windows * number + i).on(component))
+  Job { title, windows }
+}
+
 pub fn check_many_reasons(memory: Memory, title: Str) {
   with_empty_board(memory, (board, _) => {
-    statuses = List.filled_by(50, number => {
-      windows = List.filled_by(200, i => notice(200 * number + i).on("db"))
-      board.put("r{number}", Job { title, windows })
-    })
-
+    statuses = List.filled_by(50, number => board.put("r{number}", job_on("db", number, title)))
     may_refuse = memory == :small and title == longest_title
     if not statuses.all(status => status == 201 or (may_refuse and status == 507)) {
       panic("a job was refused")
     }
 
-    count = 200 * statuses.count(status => status == 201)
+    count = max_windows * statuses.count(status => status == 201)
     read_timeline = board.check_timeline("db", pieces: count, reasons: count)
     _ = board.fill_memory()
     for page_count in [0, memory.pages] {
@@ -49,6 +53,31 @@ pub fn check_many_reasons(memory: Memory, title: Str) {
           panic("the timeline changed with {pages.size} pages open")
         }
       }
+    }
+  })
+}
+
+// A component's reasons reach their limit while the board has room for more.
+fn check_limit_on_reasons() {
+  with_empty_board(:small, (board, _) => {
+    for number in 0..20 {
+      if board.put("patch-{number}", job_on("db", number)) != 201 { panic("a job was refused") }
+    }
+
+    revisions = board.revisions()
+    if board.put("patch-20", job_on("db", 20)) != 507 { panic("the reasons passed their limit") }
+    if not board.lacks_job("patch-20") or board.revisions() != revisions {
+      panic("a refused job changed the board")
+    }
+
+    if board.post("db", notice(0, "outage")) != 201 { panic("an outage was refused") }
+    if board.put("patch-20", job_on("cache", 20)) != 201 {
+      panic("a job on another component was refused")
+    }
+
+    if board.put("patch-0", job_on("db", 0, title: "T")) != 200
+        or board.put("patch-21", job_on("db", 21)) != 201 {
+      panic("a shorter title didn't make room for another job")
     }
   })
 }
@@ -87,5 +116,6 @@ fn main() {
   check_jobs_with_idempotency_keys()
   check_many_reasons(:small, "Quarterly kernel patching of the primary database hosts")
   check_many_reasons(:small, longest_title)
+  check_limit_on_reasons()
   check_race_for_reasons()
 }

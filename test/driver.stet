@@ -118,6 +118,9 @@ pub fn Board.count_notices(self, component: Str) -> Int {
   @script.get_json<NoticeList>("/components/{component}/notices").notices.size
 }
 
+// The list of components as it's sent, which has their revisions.
+pub fn Board.revisions(self) -> List<u8> { @reader.get("/components").body }
+
 pub fn Board.timeline(self, component: Str) -> Timeline {
   @reader.get_json<Timeline>("/components/{component}/timeline")
 }

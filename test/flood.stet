@@ -1,6 +1,7 @@
 // Requests that add nothing, each with a new Idempotency-Key, don't keep outages off the board.
 import json
 import tasks
+import web
 import ./driver { Board, Memory, restart, until_full, with_empty_board }
 import ./samples { Job, filler, full_clearing, notice }
 
@@ -40,6 +41,44 @@ fn check_unchanged_job() {
     }
 
     check_outage(board, none)
+  })
+}
+
+// Puts the weekly job, and returns the whole reply.
+fn send_weekly(board: Board, idempotency_key: Str) -> web.Response {
+  board.send("PUT", "/jobs/weekly", json.encode(weekly("Weekly")), idempotency_key)
+    else panic("a job got no reply")
+}
+
+// One script sends an unchanged job until there's no room for its Idempotency-Keys.
+fn check_running_out_of_room() {
+  with_empty_board(:small, (board, process) => {
+    if board.put("weekly", weekly("Weekly")) != 201 { panic("the job was refused") }
+    revisions = board.revisions()
+    first = send_weekly(board, "0")
+    var reply = copy first, accepted = 0
+    while reply.status == 200 and accepted <= 800 {
+      accepted += 1
+      reply = send_weekly(board, "{accepted}")
+    }
+
+    if not (600 <= accepted <= 800) { panic("{accepted} Idempotency-Keys fitted") }
+    if reply.status != 429
+        or reply.json().at("error").text() != "too_many"
+        or reply.header("retry-after") != "3600" {
+      panic("the refusal is wrong")
+    }
+
+    restart(edit process, Memory.small.setting)
+    if send_weekly(board, "after").status != 429 { panic("a restart made more room") }
+    repeat = send_weekly(board, "0")
+    if repeat.status != 200 or repeat.body != first.body { panic("a repeat got another reply") }
+    if board.put("weekly", weekly("Weekly")) != 200 {
+      panic("a job that needs no room was refused")
+    }
+
+    if board.revisions() != revisions { panic("an unchanged job got a new revision") }
+    if board.put("weekly", weekly("Renamed"), "renamed") != 200 { panic("a new title was refused") }
   })
 }
 
@@ -95,5 +134,6 @@ pub fn check_any_flood(repeat: Repeat, script_count: Int) {
 // slow/every_flood.stet tries them all.
 fn main() {
   check_unchanged_job()
+  check_running_out_of_room()
   check_any_flood(:new_title, script_count: 50)
 }
