@@ -89,10 +89,7 @@ fn put(script: SignedIn<Text>, request: Request, name: Str, new: NewJob) -> Resp
       return posting.conflict("component", window.component, message)
     }
 
-    for component in Set.of(windows.map(it => it.component)) {
-      if status.outgrows(before, state, component, max_reply_size) { fail memory.no_room() }
-    }
-
+    memory.check_reasons(before, state, windows, max_reply_size)
     http.json_of(if before.jobs.has(job_name) { 200 } else { 201 }, ShownJob(job_name, saved))
   })
 }

@@ -12,12 +12,6 @@ pub data PostedWindow { id: Text, component: ComponentName, notice: Notice }
 // Its windows are in the order that they were sent.
 pub data Job { title: Text, windows: List<PostedWindow> }
 
-// Roughly the bytes that it takes. A window is stored in the job, as a notice, and with the job's
-// name.
-pub fn Job.stored_size(self, name: Str) -> Int {
-  @title.size + @windows.sum(window => 180 + 3 * window.component.size + name.size)
-}
-
 // Where its notice is stored.
 pub fn PostedWindow.key(self) -> (Text, Text) { (@component, @id) }
 

@@ -1,15 +1,21 @@
-// Shares out the memory, so that a full board still answers.
+// Shares out the memory, so that a full board still answers. It refuses a script's change in three
+// ways:
+// - `write` answers 507 if the board `is_full` and its data `has_grown`.
+// - `check_reasons` answers 507 if a job `outgrows` the largest reply, even on a board with room.
+// - `write` answers 429 if there's no room for the request's Idempotency-Key.
 //
 // A request may only use what's left below 75% of the memory limit. So the board stops taking data
 // sooner than that, and keeps room for the open pages, for one request of the largest size, and for
 // the Idempotency-Keys of changes that add no notice. Other changes' keys count as data.
 import error
+import json
 import runtime
 import serving
 import system
 import server/http { Request, Response, SignedIn }
 import server/saved_state
-import ./state { database, State }
+import ./job { Job, Window }
+import ./state { database, max_notices, State }
 
 const usable_percent = 75
 const block_size = 4_096
@@ -32,12 +38,6 @@ fn room_for_request(limit: Int) -> Int { (limit / 9).clamp(10 << 20, 29 << 20) }
 
 fn room_for_keys(limit: Int) -> Int { limit / 20 }
 
-// The most JSON that a reply may have. Making and sending it takes a little over twice its size.
-pub fn max_reply_size() -> Int {
-  limit = runtime.read(:memory_limit) else return system.no_limit
-  (room_for_request(limit) - (1 << 20)) / 7 * 3
-}
-
 // How much of an open connection the runtime counts as long-lived, along with the data.
 const connection_size = 12 << 10
 
@@ -56,8 +56,71 @@ fn is_full() -> Bool {
 
 fn is_short_of(bytes: Int) -> Bool { serving.lasts_past(usable_percent, bytes / block_size) }
 
+const component_size = 130  // The most bytes that a row of `State.revisions` takes.
+const window_size = 180     // Roughly the bytes of a window's rows, apart from the names in them.
+
+// A window is stored three times with its component's name: in the job, as a notice, and in
+// `State.job_of`, which also has the job's name.
+fn stored_size(name: Str, job: Job) -> Int {
+  job.title.size + job.windows.sum(window => window_size + 3 * window.component.size + name.size)
+}
+
+// Whether the data takes more memory than it did. A job that has moved may have added components.
+fn has_grown(before: State, after: State) -> Bool {
+  for_components = component_size * max(after.revisions.size() - before.revisions.size(), 0)
+  after.notices.size() > before.notices.size()
+    or not after.jobs.all_changes(before.jobs, (name, was, saved) => {
+      job = saved else return true
+      earlier = was else return false
+      stored_size(name, job) + for_components <= stored_size(name, earlier)
+    })
+}
+
+// The most JSON that a reply may have. Making and sending it takes a little over twice its size.
+pub fn max_reply_size() -> Int {
+  limit = runtime.read(:memory_limit) else return system.no_limit
+  (room_for_request(limit) - (1 << 20)) / 7 * 3
+}
+
+// Refuses a job with these windows if it has made a timeline too large to send.
+pub fn check_reasons(before: State, after: State, windows: [Window], max_reply_size: Int) {
+  for component in Set.of(windows.map(it => it.component)) {
+    if outgrows(before, after, component, max_reply_size) { fail no_room() }
+  }
+}
+
+// The most JSON that a piece takes, a reason apart from its job and title, and those two.
+const piece_size = 102
+const reason_size = 120
+const max_job_and_title_size = 100 + 802
+
+// Whether a change has made the component's reasons larger, and so large that its timeline could
+// have more JSON than `max_size`. That leaves room for the most pieces, which any post may add to.
+pub fn outgrows(before: State, after: State, component: Str, max_size: Int) -> Bool {
+  room = max_size - 2 * max_notices * piece_size
+
+  // Most are too few to be worth measuring.
+  count = after.job_of.count_under(component)
+  if count * (reason_size + max_job_and_title_size) <= room { return false }
+  size = size_of_reasons(after, component)
+  size > room and size > size_of_reasons(before, component)
+}
+
+fn size_of_reasons(state: State, component: Str) -> Int {
+  var counts = Map<Text, Int>()
+  for row in state.job_of.all().under(component) { counts.increment(row.value()) }
+
+  var size = 0
+  for job, count in counts {
+    title = state.jobs.read(job, it => json.quote(it.title)) else panic("a notice's job is stored")
+    size += count * (reason_size + job.size + title.size)
+  }
+
+  size
+}
+
 // The same refusal as the store's own.
-pub fn no_room() -> error.Error {
+fn no_room() -> error.Error {
   error.from_cause(507, "the rest of the memory is kept for answering requests", :no_memory)
 }
 
@@ -91,7 +154,7 @@ pub inline fn write(
     before = copy state
     reply = change(edit state, edit tx)
     if reply.status >= 400 { return reply }
-    if was_full and state.has_grown(before) { fail no_room() }
+    if was_full and has_grown(before, state) { fail no_room() }
     if not has_key { return reply }
 
     var kept_size = reply.bytes()?.size else 0

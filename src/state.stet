@@ -11,8 +11,6 @@ import ./notice { ComponentName, Notice }
 // For each component. This limits the work that one request for a timeline can cause.
 pub const max_notices = 10_000
 
-const component_size = 130  // The most bytes that a row of `revisions` takes.
-
 pub type State {
   pub readonly notices: store.Table<(Text, Text), Notice> = store.Table(),  // by component and id
 
@@ -63,16 +61,6 @@ pub fn State.notices_of(self, component: Str) -> List<Notice> {
 
 pub fn State.is_over_limit(self, component: Str) -> Bool {
   @notices.count_under(component) > max_notices
-}
-
-// Whether it takes more memory than it did. A job that has moved may have added components.
-pub fn State.has_grown(self, before: State) -> Bool {
-  for_components = component_size * max(@revisions.size() - before.revisions.size(), 0)
-  @notices.size() > before.notices.size()
-    or not @jobs.all_changes(before.jobs, (name, was, saved) => {
-      job = saved else return true
-      job.stored_size(name) + for_components <= (was?.stored_size(name) else 0)
-    })
 }
 
 pub fn State.shown_revision(self, stored: Int) -> Int { max(stored, @all_changed_in else stored) }

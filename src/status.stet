@@ -5,7 +5,7 @@ import server/saved_state
 import server/updates
 import server/verbs { Verbs }
 import ./notice { ComponentName, Impact, Notice }
-import ./state { database, max_notices, State }
+import ./state { database, State }
 import ./timeline { Piece }
 
 pub fn add_routes(edit router: http.Router<Text>) {
@@ -34,6 +34,7 @@ fn list_components(_: Anyone, request: Request, wanted: Wanted) -> ComponentList
   })
 }
 
+// memory.stet reckons with the size of this JSON, and a test in status.tests compares the two.
 data Reason is Json { job: Text, title: Text, start: Moment, end: Moment, impact: Impact }
 data Timeline is Json { component: Text, pieces: List<Piece>, reasons: List<Reason> }
 
@@ -110,36 +111,6 @@ fn timeline_of(state: State, component: Str) -> Timeline {
 
   pieces = timeline.merge(state.notices_of(component))
   Timeline { component, pieces, reasons: reasons_for(state, component) }
-}
-
-// The most JSON that a piece takes, a reason apart from its job and title, and those two.
-const piece_size = 102
-const reason_size = 120
-const max_job_and_title_size = 100 + 802
-
-// Whether a change has made the component's reasons larger, and so large that its timeline could
-// have more JSON than `max_size`. That leaves room for the most pieces, which any post may add to.
-pub fn outgrows(before: State, after: State, component: Str, max_size: Int) -> Bool {
-  room = max_size - 2 * max_notices * piece_size
-
-  // Most are too few to be worth measuring.
-  count = after.job_of.count_under(component)
-  if count * (reason_size + max_job_and_title_size) <= room { return false }
-  size = size_of_reasons(after, component)
-  size > room and size > size_of_reasons(before, component)
-}
-
-fn size_of_reasons(state: State, component: Str) -> Int {
-  var counts = Map<Text, Int>()
-  for row in state.job_of.all().under(component) { counts.increment(row.value()) }
-
-  var size = 0
-  for job, count in counts {
-    title = state.jobs.read(job, it => json.quote(it.title)) else panic("a notice's job is stored")
-    size += count * (reason_size + job.size + title.size)
-  }
-
-  size
 }
 
 // A clearing changes no timeline from its cutoff onward, and no other component's at all.

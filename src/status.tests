@@ -3,6 +3,7 @@ import json
 import tasks
 import server/scenarios { anonymous, kill, move_clock, power_loss, start, wait }
 import ./job { Window }
+import ./memory
 import ./state { empty_state }
 import ./scenes {
   back_up, list_of, new_script, open_page, pieces_of, post, window, with_board, withdraw, put_job,
@@ -233,8 +234,8 @@ test "a job outgrows a reply just if its reasons grow, and leave no room for the
 
   // A list has a comma or a bracket after each item, and one more bracket.
   needed = json.encode(reasons).size - 1 + 20_000 * (json.encode(pieces).size - 1)
-  expect not outgrows(smaller, larger, "db", max_size: needed)
-  expect outgrows(smaller, larger, "db", max_size: needed - 1)
-  expect not outgrows(larger, larger, "db", max_size: 0)
-  expect not outgrows(larger, smaller, "db", max_size: 0)
+  expect not memory.outgrows(smaller, larger, "db", max_size: needed)
+  expect memory.outgrows(smaller, larger, "db", max_size: needed - 1)
+  expect not memory.outgrows(larger, larger, "db", max_size: 0)
+  expect not memory.outgrows(larger, smaller, "db", max_size: 0)
 }
