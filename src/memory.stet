@@ -6,7 +6,7 @@
 //
 // A request may only use what's left below 75% of the memory limit. So the board stops taking data
 // sooner than that, and keeps room for the open pages, for one request of the largest size, and for
-// the Idempotency-Keys of changes that add no notice. Other changes' keys count as data.
+// the Idempotency-Keys of changes that add no notice. Those of other changes count as data.
 import error
 import json
 import runtime
@@ -36,22 +36,25 @@ fn room_for_pages(limit: Int) -> Int { limit / 7 }
 // The least is for a clearing, a list of notices or a login, and the most for the largest timeline.
 fn room_for_request(limit: Int) -> Int { (limit / 9).clamp(10 << 20, 29 << 20) }
 
-fn room_for_keys(limit: Int) -> Int { limit / 20 }
+fn room_for_idempotency_keys(limit: Int) -> Int { limit / 20 }
 
 // How much of an open connection the runtime counts as long-lived, along with the data.
 const connection_size = 12 << 10
 
 fn is_full() -> Bool {
   limit = runtime.read(:memory_limit) else return serving.lasts_past(usable_percent, 0)
-  kept = room_for_request(limit) + room_for_pages(limit) + room_for_keys(limit)
+  kept = room_for_request(limit) + room_for_pages(limit) + room_for_idempotency_keys(limit)
   if not is_short_of(kept) { return false }
 
-  // What pages and keys use of their own room doesn't make the board any fuller. The keys get half
-  // as much again, for what a flood of requests leaves behind.
+  // What pages and Idempotency-Keys use of their own room doesn't make the board any fuller. The
+  // latter get half as much again, for what a flood of requests leaves behind.
   connections = runtime.read(:handles_open) else 0
   by_pages = min(connections * connection_size, room_for_pages(limit) / 5)
-  by_keys = min(database.state().key_ledger.total(Clock.now()) / 2 * 3, room_for_keys(limit))
-  is_short_of(kept - by_pages - by_keys)
+  by_idempotency_keys = min(
+    database.state().idempotency_ledger.total(Clock.now()) / 2 * 3,
+    room_for_idempotency_keys(limit),
+  )
+  is_short_of(kept - by_pages - by_idempotency_keys)
 }
 
 fn is_short_of(bytes: Int) -> Bool { serving.lasts_past(usable_percent, bytes / block_size) }
@@ -124,7 +127,7 @@ fn no_room() -> error.Error {
   error.from_cause(507, "the rest of the memory is kept for answering requests", :no_memory)
 }
 
-fn too_many_keys() -> error.Error {
+fn too_many_idempotency_keys() -> error.Error {
   refusal = error.new(429, "too many Idempotency-Keys are in use", code: "too_many")
   error.with_retry_after(refusal, 1h)  // The ledger only forgets on the hour.
 }
@@ -134,8 +137,8 @@ fn too_many_keys() -> error.Error {
 const large_reply = 2_000
 const percent_for_large_replies = 33
 
-// A little more than the bytes that the server library keeps for a key.
-fn key_size(kept_reply_size: Int) -> Int { 320 + kept_reply_size / 4 * 5 }
+// A little more than the bytes that the server library keeps for an Idempotency-Key.
+fn idempotency_key_size(kept_reply_size: Int) -> Int { 320 + kept_reply_size / 4 * 5 }
 
 // Makes a script's change, if there's room for what it adds and for its Idempotency-Key. A repeat
 // is answered before either is asked.
@@ -148,14 +151,14 @@ pub inline fn write(
   was_full = is_full()
   keeps_large_reply = not serving.lasts_past(percent_for_large_replies, 0)
   memory_limit = runtime.read(:memory_limit)
-  has_key = request.header("idempotency-key") is not none
+  has_idempotency_key = request.header("idempotency-key") is not none
 
   database.write(request, script, (state, tx) => {
     before = copy state
     reply = change(edit state, edit tx)
     if reply.status >= 400 { return reply }
     if was_full and has_grown(before, state) { fail no_room() }
-    if not has_key { return reply }
+    if not has_idempotency_key { return reply }
 
     var kept_size = reply.bytes()?.size else 0
     if kept_size > large_reply and not keeps_large_reply {
@@ -167,9 +170,19 @@ pub inline fn write(
     if not adds_notices and memory_limit is some(limit) {
       // Requests that change nothing only get half, so they can't keep out those that do.
       is_change = state.last_revision != before.last_revision
-      room = if is_change { room_for_keys(limit) } else { room_for_keys(limit) / 2 }
-      if not state.key_ledger.try_add(tx.user_id, key_size(kept_size), room, tx.now) {
-        fail too_many_keys()
+      room = if is_change {
+        room_for_idempotency_keys(limit)
+      } else {
+        room_for_idempotency_keys(limit) / 2
+      }
+
+      if not state.idempotency_ledger.try_add(
+        tx.user_id,
+        idempotency_key_size(kept_size),
+        room,
+        tx.now,
+      ) {
+        fail too_many_idempotency_keys()
       }
     }
 

@@ -5,7 +5,7 @@ part state_terms
 import server/saved_state { Tx }
 import server/store
 import ./job { Job, PostedWindow, Window, are_as_asked, are_distinct }
-import ./key_ledger { KeyLedger }
+import ./idempotency_ledger { IdempotencyLedger }
 import ./notice { ComponentName, Notice }
 
 // For each component. This limits the work that one request for a timeline can cause.
@@ -30,7 +30,7 @@ pub type State {
   pub readonly all_changed_in: Int? = none,
 
   // The Idempotency-Keys of the changes that added no notice.
-  pub key_ledger: KeyLedger = KeyLedger(),
+  pub idempotency_ledger: IdempotencyLedger = IdempotencyLedger(),
 
   // server/members checks a password only during a request, so startup compares ADMIN_PASSWORD with
   // this second hash. Whatever sets the admin's password has to set this in the same change. It's
@@ -38,7 +38,8 @@ pub type State {
   admin_hash: Text? = none,
 }
 
-pub State is store.Tables
+// The ledger keeps the name that earlier releases stored it under.
+pub State is store.Tables { idempotency_ledger as "key_ledger" }
 
 pub const database = saved_state.Database<State>.new()
 
@@ -312,7 +313,7 @@ pub State is saved_state.Stored {
       revisions,
       last_revision,
       all_changed_in,
-      key_ledger: _,
+      idempotency_ledger: _,
       admin_hash: _,
     } = after
 

@@ -3,7 +3,8 @@ part of state
 
 spec fn State.windows_of(self, name: Str) -> [PostedWindow] { @jobs.row(name)?.windows else [] }
 
-spec fn has_key(windows: [PostedWindow], key: (Text, Text)) -> Bool {
+// Whether one of the windows has its notice in the row with this key.
+spec fn has_window_at(windows: [PostedWindow], key: (Text, Text)) -> Bool {
   any window in windows { window.key() == key }
 }
 
@@ -17,7 +18,7 @@ spec fn State.owns(self, name: Str, windows: [PostedWindow]) -> Bool {
 // The job's notices are exactly these windows.
 spec fn State.owns_just(self, name: Str, windows: [PostedWindow]) -> Bool {
   @owns(name, windows) and every key: (Text, Text) {
-    if @job_of.row(key) == some(name) { has_key(windows, key) }
+    if @job_of.row(key) == some(name) { has_window_at(windows, key) }
   }
 }
 
@@ -29,7 +30,7 @@ spec fn State.owns_both(self, name: Str, first: [PostedWindow], second: [PostedW
       every b in second { a.key() != b.key() }
     })
     and every key: (Text, Text) {
-      if @job_of.row(key) == some(name) { has_key(first, key) or has_key(second, key) }
+      if @job_of.row(key) == some(name) { has_window_at(first, key) or has_window_at(second, key) }
     }
 }
 
@@ -61,7 +62,7 @@ spec fn State.has_only_added_to(self, before: State, name: Str) -> Bool {
 // Since `before`, these windows' notices have gone, and every other is as it was.
 spec fn State.has_dropped_just(self, before: State, windows: [PostedWindow]) -> Bool {
   @job_of.has_same_origin(before.job_of) and every key: (Text, Text) {
-    if has_key(windows, key) { @lacks(key) } else { @agrees_at(before, key) }
+    if has_window_at(windows, key) { @lacks(key) } else { @agrees_at(before, key) }
   }
 }
 

@@ -6,10 +6,10 @@ type KeySize = Int where 1 <= it <= 20
 type Minutes = Int where 0 <= it <= 900
 data Use { script: Script, size: KeySize, after: Minutes }
 
-test "the keys that haven't expired are all counted, and never take more than their room" (
+test "every unexpired Idempotency-Key is counted, and they never take more than their room" (
   attempts: List<Use>,
 ) {
-  var ledger = KeyLedger(), now = Moment.epoch(), kept = List<(Moment, Int)>()
+  var ledger = IdempotencyLedger(), now = Moment.epoch(), kept = List<(Moment, Int)>()
   for Use { script, size, after } in attempts {
     now += 1m * after
     if ledger.try_add("{script}", size, room, now) { kept.push((now, size)) }
@@ -20,7 +20,7 @@ test "the keys that haven't expired are all counted, and never take more than th
 
 test "scripts that take all they can leave room for another, and get more a day later" {
   scripts = each(1, 2, 9)
-  var ledger = KeyLedger(), now = Moment.epoch()
+  var ledger = IdempotencyLedger(), now = Moment.epoch()
   for i in 0..1_000 { _ = ledger.try_add("{i % scripts}", 1, room, now) }
   expect not ledger.try_add("0", 1, room, now + day)
   expect ledger.try_add("another", 4, room, now)
