@@ -6,7 +6,7 @@ limits src/main.stet
   may read $BACKUP_SENT
   // `including` lets an operator link a subfolder to another disk, which they name in MORE_DATA.
   may edit ($DATA or data) including $MORE_DATA
-  // So that the proved rules in src/state.stet cover every change.
+  // So that the proved rules in src/state_rules.stet cover every change.
   nobody may use saved_state.Tx.skip_proof
   // The claim in src/main.stet about removing a notice covers only `remove`. The server's upkeep,
   // which main starts, uses these on the library's own tables.

@@ -1,6 +1,7 @@
-// The stored data, and the rules that it follows. Rows are kept in memory, and each change is
-// synced to a log on disk before its response is sent.
-part state_terms
+// The stored data, and the changes that can be made to it. state_rules.stet has the rules that they
+// follow. Rows are kept in memory, and each change is synced to a log on disk before its response
+// is sent.
+part state_rules, state_terms
 
 import server/saved_state { Tx }
 import server/store
@@ -253,160 +254,5 @@ fn State.mark_changed(edit self, component: Str, now: Moment) {
     @revisions.remove(component)
   } else {
     @revisions.put(component, @last_revision)
-  }
-}
-
-// Whether open pages will be told of a change since `before`, and read this component again or drop
-// it. They're told when the last revision rises, and read each component whose own has changed.
-fn State.has_renewed(self, before: State, component: Str) -> Bool {
-  before.last_revision < @last_revision and match @revisions.get(component) {
-    some(revision) => before.last_revision < revision <= @last_revision
-
-    // If it has just been dropped, the rule about the list checks that it has no notices.
-    none => before.revisions.has(component) or @notices.count_under(component) == 0
-  }
-}
-
-fn State.lists_rightly(self, component: Str) -> Bool {
-  @revisions.has(component) == (@notices.count_under(component) > 0)
-}
-
-// Whether each notice that has changed since `before` is gone, and was past and no job's. They also
-// have to be of one component, which is the only one whose revision has changed.
-fn State.is_clearing_of(self, before: State, now: Moment) -> Bool {
-  are_past = @notices.all_changes(before.notices, (key, was, saved) => {
-    notice = was else return false
-    saved is none and notice.end.ms() <= now.ms() and not before.job_of.has(key)
-  })
-
-  are_past and @revisions.all_changes(before.revisions, (component, _, _) => {
-    @notices.all_changes(before.notices, (key, _, _) => key.0 == component)
-  })
-}
-
-// The components that are listed are those that have notices, and the next revision is new to all
-// of them. Unlike a rule, this is also about the components that a change doesn't touch.
-spec fn State.is_valid(self) -> Bool {
-  (@all_changed_in else @last_revision) <= @last_revision and every component: Text {
-    @revisions.has(component) == @has_notices(component)
-      and if @revisions.row(component) is some(revision) { revision <= @last_revision }
-  }
-}
-
-// Each job's notices are exactly its windows, and no notice belongs to a job that isn't there.
-spec fn State.has_whole_jobs(self) -> Bool {
-  every name: Text { @owns_just(name, @windows_of(name)) }
-}
-
-pub proof fn new_state_is_valid() { claim State {}.is_valid() and State {}.has_whole_jobs() }
-
-pub State is saved_state.Stored {
-  keeps_members = true
-
-  // This runs after every change, whichever route made it. If a rule is broken, nothing is saved.
-  fn rules(before: State, after: State, edit tx: Tx) {
-    // A new table won't compile until it's listed here.
-    State {
-      notices,
-      jobs,
-      job_of,
-      revisions,
-      last_revision,
-      all_changed_in,
-      idempotency_ledger: _,
-      admin_hash: _,
-    } = after
-
-    by_a_key =
-      tx.user_id.starts_with("key:") or notices.all_changes(before.notices, (_, _, _) => false)
-    tx.guard_rule("only a key changes notices", by_a_key)
-
-    jobs_changed = not jobs.all_changes(before.jobs, (_, _, _) => false)
-    tx.guard_rule("only a key changes jobs", tx.user_id.starts_with("key:") or not jobs_changed)
-
-    is_unedited =
-      notices.all_changes(before.notices, (_, was, saved) => was is none or saved is none)
-    kept_unedited = tx.keeps_rule("a notice is never edited", is_unedited)
-    proved require kept_unedited
-
-    // The claims in main.stet cover calls of `remove`. This also covers replacing the whole table.
-    is_one_at_most = notices.size() >= before.notices.size() - 1
-    kept_one_at_most = tx.keeps_rule(
-      "notices are removed one at a time",
-      is_one_at_most or jobs_changed or after.is_clearing_of(before, tx.now),
-    )
-
-    proved require kept_one_at_most
-
-    // This limits the exception for jobs to the notices of one job.
-    is_own = jobs.all_changes(before.jobs, (name, _, _) => {
-      notices.all_changes(before.notices, (key, was, _) => {
-        (if was is none { job_of.get(key) } else { before.job_of.get(key) }) == some(name)
-      })
-    })
-
-    tx.guard_rule("a job changes no notices but its own", is_own)
-
-    proof notices_are_counted(after)
-    is_marked = before.last_revision <= last_revision
-      and notices.all_changes(before.notices, (key, _, _) => after.has_renewed(before, key.0))
-
-    kept_marked = tx.keeps_rule("a changed component gets a new revision", is_marked)
-    proved require kept_marked
-
-    is_title_marked = jobs.all_changes(before.jobs, (_, was, saved) => {
-      job = saved else return true
-      was?.title == some(job.title)
-        or job.windows.all(it => after.has_renewed(before, it.component))
-    })
-
-    kept_title_marked = tx.keeps_rule("a new title gives new revisions", is_title_marked)
-    proved require kept_title_marked
-
-    // A revision may change while its notices don't. If it went back, a page could take it for one
-    // that it has already read.
-    is_fresh = revisions.all_changes(before.revisions, (_, _, saved) => {
-      if saved is some(revision) { before.last_revision < revision <= last_revision } else { true }
-    })
-
-    are_all_fresh = all_changed_in == before.all_changed_in
-      or if all_changed_in is some(revision) {
-        before.last_revision < revision <= last_revision
-      } else {
-        true
-      }
-
-    kept_fresh = tx.keeps_rule("a revision is never used again", is_fresh and are_all_fresh)
-    proved require kept_fresh
-
-    // A change to either table can break this, so it looks at the changed rows of both. Counting a
-    // component's notices visits each one that changed, so that's done once, for its revision.
-    notices_agree = notices.all_changes(before.notices, ((component, _), _, _) => {
-      revisions.get(component) != before.revisions.get(component) or after.lists_rightly(component)
-    })
-
-    revisions_agree =
-      revisions.all_changes(before.revisions, (key, _, _) => after.lists_rightly(key))
-    is_listed = notices_agree and revisions_agree
-    kept_listed = tx.keeps_rule("a component is listed just while it has notices", is_listed)
-    proved require kept_listed
-
-    within_limit = notices.all_changes(before.notices, ((component, _), _, saved) => {
-      saved is none or not after.is_over_limit(component)
-    })
-
-    tx.guard_rule(
-      "a component's notices are limited",
-      within_limit,
-      message: "This component has too many notices. Withdraw some old ones.",
-    )
-
-    // Only tests skip proofs, to break a rule on purpose.
-    if not tx.skips_proof {
-      proved require if before.all_changed_in is not none { all_changed_in is not none }
-      proved require if before.is_valid() { after.is_valid() }
-      proved require if before.has_whole_jobs() { after.has_whole_jobs() }
-      proved require if before.has_whole_jobs() { is_own }
-    }
   }
 }

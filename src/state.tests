@@ -9,6 +9,7 @@ pub fn drop_later_fields(edit state: State) {
   state.all_changed_in = none
 }
 
+const listing_rule = "a component is listed just while it has notices"
 const outage = Notice { start: Moment.epoch(), end: Moment.epoch() + 1h, impact: :outage }
 
 // Returns the name or message of a rule that `user_id` breaks by this edit, or none if it's
@@ -61,7 +62,7 @@ test "not even a key removes several notices at once" {
     }
   })
 
-  expect broken == "notices are removed one at a time"
+  expect broken == "only a job or a clearing removes several notices"
 }
 
 test "several notices may go at once only if they're past, one component's and no job's" {
@@ -89,7 +90,7 @@ test "several notices may go at once only if they're past, one component's and n
 
   saved_state.run_rules(before, after, edit tx)
   expect tx.broken_rule.map(name => "{name}")
-    == if other == 0 { none } else { some("notices are removed one at a time") }
+    == if other == 0 { none } else { some("only a job or a clearing removes several notices") }
 }
 
 test "a changed component gets a new revision" {
@@ -111,7 +112,9 @@ test "a component's first notice needs a revision" {
     state.last_revision = last_revision
   })
 
-  expect broken == "a changed component gets a new revision"
+  // If the last revision rises, pages are told, but the component is missing from the list.
+  expect broken
+    == if last_revision == 3 { listing_rule } else { "a changed component gets a new revision" }
 }
 
 test "a revision doesn't go back or run ahead, even if its notices stay as they are" {
@@ -138,8 +141,6 @@ test "the last revision doesn't go back" {
   expect broken_by("key:1", (state, _) => state.last_revision = 1)
     == "a changed component gets a new revision"
 }
-
-const listing_rule = "a component is listed just while it has notices"
 
 test "a component that has notices stays listed" {
   broken = broken_by("key:1", (state, tx) => {

@@ -1,4 +1,4 @@
-// The terms that the claims in state.stet use, and a lemma about them. None of this runs.
+// The terms that the State's claims and rules use, and a lemma about them. None of this runs.
 part of state
 
 spec fn State.windows_of(self, name: Str) -> [PostedWindow] { @jobs.row(name)?.windows else [] }
