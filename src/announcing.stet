@@ -1,4 +1,5 @@
-// The routes that scripts call to announce a whole job at once, each with a key from the admin.
+// The routes that scripts call to announce a whole job at once, each with an API key from the
+// admin.
 import error
 import json { Json }
 import system
@@ -8,9 +9,8 @@ import server/verbs { Verbs }
 import ./job { Job, JobName, Window }
 import ./memory
 import ./notice { Impact, Notice }
-import ./posting
+import ./route_helpers { NewNotice, Paging, checked_name, conflict }
 import ./state { database, State }
-import ./status { Wanted }
 
 pub fn add_routes(edit router: http.Router<Text>) {
   router.with(http.Options { caller_kinds: ["team_key"], logged_params: ["name"] }, group => {
@@ -50,8 +50,8 @@ fn NewJob.checked_windows(self) -> List<Window> {
   var checked = List<Window>()
   for i, NewWindow { component, start, end, impact } in @windows {
     checked.push(Window {
-      component: posting.checked_name("windows[{i}].component", component),
-      notice: posting.NewNotice { start, end, impact }.checked("windows[{i}].end"),
+      component: checked_name("windows[{i}].component", component),
+      notice: NewNotice { start, end, impact }.checked("windows[{i}].end"),
     })
   }
 
@@ -76,7 +76,7 @@ fn put(script: SignedIn<Text>, request: Request, name: Str, new: NewJob) -> Resp
     saved_under == name and title == new.title and new.asks_for(saved)
   }
 
-  job_name = posting.checked_name("name", name)
+  job_name = checked_name("name", name)
   windows = new.checked_windows()
   max_reply_size = memory.max_reply_size()
   memory.write(request, script, (state, tx) => {
@@ -86,7 +86,7 @@ fn put(script: SignedIn<Text>, request: Request, name: Str, new: NewJob) -> Resp
     // The limit is judged on the result. A 409 discards the edits.
     if windows.first_where(it => state.is_over_limit(it.component)) is some(window) {
       message = "{window.component} would have too many notices. Withdraw some old ones."
-      return posting.conflict("component", window.component, message)
+      return conflict("component", window.component, message)
     }
 
     memory.check_reasons(before, state, windows, max_reply_size)
@@ -99,11 +99,11 @@ data JobList { jobs: List<ListedJob>, next: Text? }
 JobList is Json { writes_null = true }
 
 // By name.
-fn list(_: SignedIn<Text>, request: Request, wanted: Wanted) -> JobList {
+fn list(_: SignedIn<Text>, request: Request, paging: Paging) -> JobList {
   database.read(request, state => {
     page = state.jobs.all().page(
-      wanted.from,
-      wanted.limit,
+      paging.from,
+      paging.limit,
       (name, job) => some(ListedJob { name, title: job.title }),
       max_bytes: system.no_limit,  // By default, long titles would end a page early.
     )

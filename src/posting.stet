@@ -1,4 +1,5 @@
-// The routes that engineers' scripts call, each with a key from the admin.
+// The routes that scripts call to post, list, withdraw and clear one component's notices, each with
+// an API key from the admin.
 import error
 import json { Json }
 import time { Timestamp }
@@ -6,6 +7,7 @@ import server/http { Created, Reply, Request, Response, SignedIn }
 import server/verbs { Verbs }
 import ./memory
 import ./notice { ComponentName, Impact, Notice }
+import ./route_helpers { NewNotice, checked_name, conflict }
 import ./state { database, State }
 
 pub fn add_routes(edit router: http.Router<Text>) {
@@ -15,36 +17,6 @@ pub fn add_routes(edit router: http.Router<Text>) {
     group.write("DELETE /components/:component/notices/:id", withdraw)
     group.write("POST /components/:component/clear", clear)
   })
-}
-
-// Unlike a Moment, a Timestamp is always in the years 0 to 9999, so it can be sent back as RFC
-// 3339.
-pub data NewNotice is Json { start: Timestamp, end: Timestamp, impact: Impact }
-
-pub fn NewNotice.checked(self, end_field: Str) -> Notice {
-  claim fails == (@end.moment() <= @start.moment())
-
-  (start, end) = (@start.moment(), @end.moment())
-  if end <= start {
-    fail error.with_field(error.bad_request("must be after the start"), end_field)
-  }
-
-  Notice { start, end, impact: @impact }
-}
-
-pub fn checked_name(field: Str, name: Str) -> ComponentName {
-  error.check_field(
-    field,
-    ComponentName.of(name),
-    "must be 1 to 100 of a-z, 0-9, '-', '_' and '.', starting with a letter or a digit",
-  )
-}
-
-// A 409 like the server's others, which also names the job or the component that's in the way. An
-// error.Error can't do that, since its message is logged.
-pub fn conflict(field: Str, name: Str, message: Str) -> Response {
-  body = json.object().put("error", "conflict").put("message", message).put(field, name)
-  http.json(409, body.finish())
 }
 
 data PostedNotice is Json { id: Text, start: Moment, end: Moment, impact: Impact, job: Text? }

@@ -5,6 +5,7 @@ import server/saved_state
 import server/updates
 import server/verbs { Verbs }
 import ./notice { ComponentName, Impact, Notice }
+import ./route_helpers { Paging }
 import ./state { database, State }
 import ./timeline { Piece }
 
@@ -16,17 +17,14 @@ pub fn add_routes(edit router: http.Router<Text>) {
   router.with(http.Options { max_body: 1 }, group => group.stream("GET /events", watch))
 }
 
-pub type PageSize = Int where 1 <= it <= 1_000
-pub data Wanted is http.Query { from: Text = "", limit: PageSize = 1_000 }
-
 data Component { name: Text, revision: Int }
 data ComponentList { components: List<Component>, next: Text? }
 ComponentList is Json { writes_null = true }
 
 // The components that have notices, by name.
-fn list_components(_: Anyone, request: Request, wanted: Wanted) -> ComponentList {
+fn list_components(_: Anyone, request: Request, paging: Paging) -> ComponentList {
   database.read(request, state => {
-    page = state.revisions.all().page(wanted.from, wanted.limit, (name, stored) => {
+    page = state.revisions.all().page(paging.from, paging.limit, (name, stored) => {
       some(Component { name, revision: state.shown_revision(stored) })
     })
 
