@@ -9,20 +9,55 @@ pub fn drop_later_fields(edit state: State) {
   state.all_changed_in = none
 }
 
+const removal_rule = "only a job or a clearing removes several notices"
 const listing_rule = "a component is listed just while it has notices"
 const outage = Notice { start: Moment.epoch(), end: Moment.epoch() + 1h, impact: :outage }
 
-// Returns the name or message of a rule that `user_id` breaks by this edit, or none if it's
-// allowed. The board starts with one notice each for "cache" and "gateway", in revisions 1 and 2.
-// Both have the id "1".
-fn broken_by(user_id: Str, make_edit: fn(edit State, edit Tx)) -> Text? {
-  var before = State {}
-  for component in ["cache", "gateway"] {
-    before.notices.insert((component, "1"), outage)
-    before.mark_changed(component, Moment.epoch())
+// Puts a job with one window for each of these components.
+fn put(edit state: State, edit tx: Tx, name: Str, components: [ComponentName]) {
+  windows = components.map(component => Window { component, notice: outage })
+  _ = state.put_job(edit tx, name, "Upgrade", windows)
+}
+
+// What the board has before an edit, and what its clock reads.
+table Board    | now: Moment {
+  two_notices  | Moment.epoch()
+  two_jobs     | Moment.epoch()
+  past_notices | outage.end
+}
+
+fn add_outages(edit state: State, tx: Tx, component: Str, ids: [Str]) {
+  for id in ids { state.notices.insert((component, id), outage) }
+  state.mark_changed(component, tx.now)
+}
+
+fn Board.build(self, edit tx: Tx) -> State {
+  var state = State {}
+  match self {
+    // These get revisions 1 and 2.
+    :two_notices => for component in ["cache", "gateway"] {
+      add_outages(edit state, tx, component, ["1"])
+    }
+    :two_jobs => {
+      add_outages(edit state, tx, "cache", ["1"])
+      for name in ["a", "b"] { put(edit state, edit tx, name, ["db", "db"]) }
+    }
+    :past_notices => {
+      for component in ["cache", "db"] { add_outages(edit state, tx, component, ["1", "2", "3"]) }
+      state.notices.insert(("db", "running"), Notice { ..outage, end: outage.end + 1ms })
+      put(edit state, edit tx, "a", ["db"])
+    }
   }
 
-  var after = copy before, tx = saved_state.fake_tx(user_id, Moment.epoch())
+  state
+}
+
+// Returns the name or message of a rule that `user_id` breaks by this edit, or none if it's
+// allowed.
+fn broken_by(user_id: Str, on: Board = :two_notices, make_edit: fn(edit State, edit Tx)) -> Text? {
+  var tx = saved_state.fake_tx(user_id, on.now)
+  before = on.build(edit tx)
+  var after = copy before
   make_edit(edit after, edit tx)
   saved_state.run_rules(before, after, edit tx)
   tx.broken_rule.map(name => "{name}")
@@ -62,35 +97,35 @@ test "not even a key removes several notices at once" {
     }
   })
 
-  expect broken == "only a job or a clearing removes several notices"
+  expect broken == removal_rule
 }
 
+// What a change does besides withdrawing the past notices of "db".
+type BesidesClearing =
+  | nothing
+  | withdraw_running_notice
+  | withdraw_elsewhere
+  | clear_elsewhere
+  | withdraw_jobs_notice
+  | post
+  | replace_table
+
 test "several notices may go at once only if they're past, one component's and no job's" {
-  var before = State {}, tx = saved_state.fake_tx("key:1", outage.end)
-  for component in ["cache", "db"] {
-    for id in ["1", "2", "3"] { before.notices.insert((component, id), outage) }
-    before.mark_changed(component, tx.now)
-  }
+  besides = each(BesidesClearing.all)
+  broken = broken_by("key:1", on: :past_notices, (state, tx) => {
+    for id in ["1", "2", "3"] { _ = state.withdraw(tx, "db", id) }
+    match besides {
+      :nothing => {}
+      :withdraw_running_notice => _ = state.withdraw(tx, "db", "running")
+      :withdraw_elsewhere => _ = state.withdraw(tx, "cache", "1")
+      :clear_elsewhere => _ = state.clear(tx, "cache", tx.now)
+      :withdraw_jobs_notice => state.withdraw_windows(tx, state.jobs.get("a")?.windows else [])
+      :post => _ = state.post(edit tx, "db", outage)
+      :replace_table => state.notices = store.Table()
+    }
+  })
 
-  before.notices.insert(("db", "running"), Notice { ..outage, end: outage.end + 1ms })
-  put(edit before, edit tx, "a", ["db"])
-
-  var after = copy before
-  for id in ["1", "2", "3"] { _ = after.withdraw(tx, "db", id) }
-  other = each(0..7)
-  match other {
-    1 => _ = after.withdraw(tx, "db", "running")
-    2 => _ = after.withdraw(tx, "cache", "1")
-    3 => _ = after.clear(tx, "cache", tx.now)
-    4 => after.withdraw_windows(tx, before.jobs.get("a")?.windows else [])
-    5 => _ = after.post(edit tx, "db", outage)
-    6 => after.notices = store.Table()
-    else => {}
-  }
-
-  saved_state.run_rules(before, after, edit tx)
-  expect tx.broken_rule.map(name => "{name}")
-    == if other == 0 { none } else { some("only a job or a clearing removes several notices") }
+  expect broken == if besides == :nothing { none } else { some(removal_rule) }
 }
 
 test "a changed component gets a new revision" {
@@ -194,53 +229,38 @@ test "each component has at most 10,000 notices" {
   expect over_limit == "This component has too many notices. Withdraw some old ones."
 }
 
-// Puts a job with one window for each of these components.
-fn put(edit state: State, edit tx: Tx, name: Str, components: [ComponentName]) {
-  windows = components.map(component => Window { component, notice: outage })
-  _ = state.put_job(edit tx, name, "Upgrade", windows)
-}
-
-// Like `broken_by`, on a board that also has the jobs "a" and "b", each with two windows for "db".
-fn broken_with_jobs(user_id: Str, make_edit: fn(edit State, edit Tx)) -> Text? {
-  var before = State {}, tx = saved_state.fake_tx(user_id, Moment.epoch())
-  before.notices.insert(("cache", "1"), outage)
-  before.mark_changed("cache", tx.now)
-  for name in ["a", "b"] { put(edit before, edit tx, name, ["db", "db"]) }
-
-  var after = copy before
-  make_edit(edit after, edit tx)
-  saved_state.run_rules(before, after, edit tx)
-  tx.broken_rule.map(name => "{name}")
-}
-
 test "only a key changes a job, even if its notices stay as they are" {
   user_id = each("key:1", "", "admin")
-  broken = broken_with_jobs(user_id, (state, _) => {
+  broken = broken_by(user_id, on: :two_jobs, (state, _) => {
     _ = state.jobs.update("a", job => job.windows.reverse())
   })
 
   expect broken == if user_id == "key:1" { none } else { some("only a key changes jobs") }
 }
 
+// What a change does besides replacing the job "a".
+type BesidesJob = nothing | withdraw | post | replace_other_job | add_other_job
+
 test "a job may withdraw several notices of its own, but touch no others" {
-  other = each(0..5)
-  broken = broken_with_jobs("key:1", (state, tx) => {
+  besides = each(BesidesJob.all)
+  broken = broken_by("key:1", on: :two_jobs, (state, tx) => {
     put(edit state, edit tx, "a", ["gateway"])
-    match other {
-      1 => _ = state.withdraw(tx, "cache", "1")
-      2 => _ = state.post(edit tx, "cache", outage)
-      3 => put(edit state, edit tx, "b", ["db"])
-      4 => put(edit state, edit tx, "c", ["db"])
-      else => {}
+    match besides {
+      :nothing => {}
+      :withdraw => _ = state.withdraw(tx, "cache", "1")
+      :post => _ = state.post(edit tx, "cache", outage)
+      :replace_other_job => put(edit state, edit tx, "b", ["db"])
+      :add_other_job => put(edit state, edit tx, "c", ["db"])
     }
   })
 
-  expect broken == if other == 0 { none } else { some("a job changes no notices but its own") }
+  expect broken
+    == if besides == :nothing { none } else { some("a job changes no notices but its own") }
 }
 
 test "a job's components get new revisions with its title" {
   marked = each("db", "cache")
-  broken = broken_with_jobs("key:1", (state, tx) => {
+  broken = broken_by("key:1", on: :two_jobs, (state, tx) => {
     _ = state.jobs.update("a", job => job.title = "Swap")
     state.mark_changed(marked, tx.now)
   })
