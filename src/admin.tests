@@ -171,7 +171,7 @@ test "only the admin manages keys" {
       expect caller.delete("/keys/{key.text_at("id")}").status() == 401
     }
 
-    expect anonymous().post("/login", `{"name":"ann","password":"a wrong guess"}`).status() == 401
+    expect scenes.log_in("ann", "a wrong guess").status() == 401
   })
 }
 
@@ -237,9 +237,7 @@ test "the admin may have 20 sessions, and one more ends the least recently used"
 
 test "after five wrong passwords in a row, a login gets 429 until it's time to try again" {
   with_board(() => {
-    for _ in 0..5 {
-      expect anonymous().post("/login", `{"name":"ann","password":"a wrong guess"}`).status() == 401
-    }
+    for _ in 0..5 { expect scenes.log_in("ann", "a wrong guess").status() == 401 }
 
     refused = try_login("ann")
     expect refused.status() == 429

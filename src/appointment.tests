@@ -1,14 +1,13 @@
 // Scenes of starting the board with different settings for the admin.
-import json
 import shlex
 import server/scenarios {
-  HostProcess, Reply, TestClient, anonymous, as_user, becomes_true, count_writes_containing, kill,
+  HostProcess, TestClient, anonymous, as_user, becomes_true, count_writes_containing, kill,
   power_loss, run_command, start_command,
 }
 import server/members
 import server/saved_state
 import ./main
-import ./scenes { ask_for_key, holder_of, list_of, pieces_of, post, window }
+import ./scenes { ask_for_key, holder_of, list_of, log_in, pieces_of, post, window }
 import ./state { database }
 
 with scenarios
@@ -43,10 +42,6 @@ fn expect_refusal(name: Str?, password: Str?, blamed: Str) {
   if password is some(given) and not given.is_blank() {
     expect not board.stderr().contains(given) and not board.stdout().contains(given)
   }
-}
-
-fn log_in(name: Str, password: Str) -> Reply {
-  anonymous().post("/login", json.object().put("name", name).put("password", password).finish())
 }
 
 fn new_session(name: Str, password: Str) -> TestClient {
@@ -217,7 +212,8 @@ type Access {
   sessions: List<(TestClient, Bool)>,
 }
 
-// The ticket's words. Returns the setting at fault if the start should be refused.
+// Follows README.md's table for changing the admin. Returns the setting at fault if the start
+// should be refused.
 fn Access.apply(edit self, start: Start) -> Str? {
   has_password = start.secret is not :unset | :empty
   if start.name is :unset | :empty {

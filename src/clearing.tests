@@ -1,9 +1,7 @@
 // Scenes of clearing a component's past notices.
 import json
 import tasks
-import server/scenarios {
-  Reply, TestClient, anonymous, kill, main_host, move_clock, power_loss, start,
-}
+import server/scenarios { Reply, TestClient, anonymous, kill, main_host, power_loss, start }
 import ./scenes {
   as_admin, at_hour, clear, list_of, new_script, notice_ids, open_page, past, pieces_of, post,
   put_job, reasons_of, revisions, window, window_on, with_board, withdraw,
@@ -20,13 +18,7 @@ fn count_cleared(script: TestClient, component: Str, before: Str) -> Int {
   reply.int_at("withdrawn")
 }
 
-// Gives the scene a script, on a board whose clock reads 2027-01-07.
-fn with_script(scene: fn(TestClient)) {
-  with_board(() => {
-    move_clock(-24h * 53)
-    scene(new_script())
-  })
-}
+fn with_script(scene: fn(TestClient)) { with_board(() => scene(new_script())) }
 
 // Posts three notices for "db" and one for "gateway", and clears the first and the third. Gives the
 // scene the replies to those four posts.
@@ -118,8 +110,7 @@ test "a clearing that's refused changes nothing" {
 }
 
 test "a clearing may reach the board's clock, and no further" {
-  with_board(() => {
-    script = new_script()
+  with_script(script => {
     main_host().set_clock_speed(0)
     now = Clock.now()
     for end in [now, now + 1us] {

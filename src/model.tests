@@ -71,7 +71,7 @@ fn Booking.job_window(self) -> Text {
   window_on(components[@component], @from, @from + @hours, mildest_first[@severity])
 }
 
-// The ticket's order, by trying every reason that there could be.
+// Finds them in order of start, job, end and impact, by trying every reason that there could be.
 fn Model.reasons(self, component: Int) -> Text {
   var reasons = List<Text>()
   for from in 0..6 {

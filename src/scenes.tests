@@ -42,10 +42,12 @@ pub fn roll_back_and_return() {
   start([])
 }
 
-pub fn try_login(name: Str) -> Reply {
-  login = json.object().put("name", name).put("password", "{name}'s password").finish()
-  anonymous().post("/login", login)
+pub fn log_in(name: Str, password: Str) -> Reply {
+  anonymous().post("/login", json.object().put("name", name).put("password", password).finish())
 }
+
+// Logs in with the password that the scenes give an admin of this name.
+pub fn try_login(name: Str) -> Reply { log_in(name, "{name}'s password") }
 
 pub fn as_admin() -> TestClient { as_user("ann").with_login(try_login("ann")) }
 
@@ -151,16 +153,12 @@ pub fn open_page() -> Page { Page { events: anonymous().stream("/events") } }
 pub fn Page.shown(edit self) -> List<(Text, Text)> {
   for event in @events.read_for(100ms) {
     expect event.header("event") == "changed"
-    listing = json.decode<Listing>(anonymous().get("/components").body)
-    @timelines = Map.of(listing.components, listed => {
-      if @timelines.get(listed.name) is some(had) and had.revision == listed.revision {
-        return (listed.name, had)
-      }
-
-      timeline = anonymous().get("/components/{listed.name}/timeline")
+    @timelines = Map.of_pairs(revisions().map((name, revision) => {
+      if @timelines.get(name) is some(had) and had.revision == revision { return (name, had) }
+      timeline = anonymous().get("/components/{name}/timeline")
       (pieces, reasons) = (timeline.json_at("pieces"), timeline.json_at("reasons"))
-      (listed.name, ReadTimeline { revision: listed.revision, pieces, reasons })
-    })
+      (name, ReadTimeline { revision, pieces, reasons })
+    }))
   }
 
   @timelines.map((name, timeline) => (name, timeline.pieces))
