@@ -24,9 +24,9 @@ import ./status
 const drain_time = 20s
 
 // Only these routes post and withdraw, and their own claims say which notices.
-claim never uses State.post except [posting.post, State.put_job]
-claim never uses State.withdraw except [posting.withdraw, State.put_job, State.cancel_job]
-claim never uses State.clear except [posting.clear]
+claim never uses State.post except [posting.post_notice, State.put_job]
+claim never uses State.withdraw except [posting.withdraw_notice, State.put_job, State.cancel_job]
+claim never uses State.clear except [posting.clear_notices]
 claim never uses State.put_job except [announcing.put]
 claim never uses State.cancel_job except [announcing.cancel]
 

@@ -12,10 +12,10 @@ import ./state { database, State }
 
 pub fn add_routes(edit router: http.Router<Text>) {
   router.with(http.Options { caller_kinds: ["team_key"] }, group => {
-    group.write("POST /components/:component/notices", post)
-    group.read("GET /components/:component/notices", list)
-    group.write("DELETE /components/:component/notices/:id", withdraw)
-    group.write("POST /components/:component/clear", clear)
+    group.write("POST /components/:component/notices", post_notice)
+    group.read("GET /components/:component/notices", list_notices)
+    group.write("DELETE /components/:component/notices/:id", withdraw_notice)
+    group.write("POST /components/:component/clear", clear_notices)
   })
 }
 
@@ -26,7 +26,12 @@ fn PostedNotice.new(id: Str, notice: Notice, take job: Text? = none) -> PostedNo
 }
 
 // The first notice for a component creates it, so a bad name gets a 400 that says why, not a 404.
-fn post(script: SignedIn<Text>, request: Request, component: Str, new: NewNotice) -> Response {
+fn post_notice(
+  script: SignedIn<Text>,
+  request: Request,
+  component: Str,
+  new: NewNotice,
+) -> Response {
   // What's saved is the notice that was sent, under the component in the path.
   claim before State.post(_, _, saved_under, saved) {
     saved_under == component
@@ -46,7 +51,7 @@ fn post(script: SignedIn<Text>, request: Request, component: Str, new: NewNotice
 data NoticeList is Json { notices: List<PostedNotice> }
 
 // In the order that they were posted. The limit on a component's notices keeps this to one reply.
-fn list(_: SignedIn<Text>, request: Request, component: ComponentName) -> NoticeList {
+fn list_notices(_: SignedIn<Text>, request: Request, component: ComponentName) -> NoticeList {
   database.read(request, state => {
     notices = state.notices.all().under(component).map(row => {
       key = row.key()
@@ -57,7 +62,7 @@ fn list(_: SignedIn<Text>, request: Request, component: ComponentName) -> Notice
   })
 }
 
-fn withdraw(
+fn withdraw_notice(
   script: SignedIn<Text>,
   request: Request,
   component: ComponentName,
@@ -79,7 +84,7 @@ fn withdraw(
 data Clearing is Json { before: Timestamp }
 data Cleared is Json { withdrawn: Int }
 
-fn clear(
+fn clear_notices(
   script: SignedIn<Text>,
   request: Request,
   component: ComponentName,

@@ -12,6 +12,22 @@ import ./scenes {
 
 with scenarios
 
+test "a timeline merges its own component's notices, and no others" {
+  with_board(() => {
+    script = new_script()
+    _ = post(script, "db", window(3, 5, "outage"))
+    _ = post(script, "db", window(1, 6, "degraded"))
+    _ = post(script, "db", window(6, 8, "degraded"))
+    _ = post(script, "db-1", window(0, 9, "partial_outage"))
+
+    expect pieces_of("db")
+      == list_of([window(1, 3, "degraded"), window(3, 5, "outage"), window(5, 8, "degraded")])
+    expect pieces_of("db-1") == list_of([window(0, 9, "partial_outage")])
+    expect pieces_of("gateway") == "[]"
+    expect anonymous().get("/components/DB/timeline").status() == 404
+  })
+}
+
 test "an open page follows each change, and is left alone otherwise" {
   with_board(() => {
     script = new_script()
